@@ -1,0 +1,33 @@
+// The week is a row of turns. Each day has a turn for each working hour, and one for the night.
+
+const day_names = ["Monday", "Tuesday", "Wednesday", "Thursday", "Friday", "Saturday", "Sunday"]
+const first_hour = 7
+const hours_per_day = 12
+const turns_per_day = hours_per_day + 1
+pub const turns_per_week = 7 * turns_per_day
+
+pub type Turn = Int where 0 <= it < turns_per_week
+
+// The start of a turn, or the end of the week.
+pub type Time = Int where 0 <= it <= turns_per_week
+
+pub fn is_night(time: Time) -> Bool { time % turns_per_day == hours_per_day }
+
+pub fn next_morning(turn: Turn) -> Time { (turn / turns_per_day + 1) * turns_per_day }
+
+pub fn working_hours_left(time: Time) -> Int {
+  (turns_per_week - time) - (day_names.size - time / turns_per_day)
+}
+
+pub fn day_name(turn: Turn) -> Str { day_names[turn / turns_per_day] }
+
+pub fn hour_name(turn: Turn) -> Text {
+  if is_night(turn) { return "night" }
+  hour = first_hour + turn % turns_per_day
+  if hour < 12 { "{hour}am" } else if hour == 12 { "noon" } else { "{hour - 12}pm" }
+}
+
+expect [0, 5, 11, 12, 13].map(turn => hour_name(turn)) == ["7am", "noon", "6pm", "night", "7am"]
+expect day_name(12) == "Monday" and day_name(13) == "Tuesday" and day_name(90) == "Sunday"
+expect next_morning(0) == 13 and next_morning(12) == 13 and next_morning(90) == turns_per_week
+expect [0, 12, 13, 90, 91].map(time => working_hours_left(time)) == [84, 72, 72, 0, 0]

@@ -1,0 +1,41 @@
+test "a seed always gives the same week" (seed: u32) { expect Weather(seed) == Weather(seed) }
+
+test "a chance of n percent is wet on exactly n of the hundred rolls" {
+  chance = each(0, 5, 50, 95, 100)
+  var wet = 0
+  for roll in 0..100 {
+    spell = Spell { odds: Odds { chance, rain: 2 }, roll }
+    if (Weather { spells: List.filled(turns_per_week, spell) }).rain(0) == 2 { wet += 1 }
+  }
+
+  expect wet == chance
+}
+
+test "it rains as often as the forecast says, whether or not the hour before was wet" {
+  var shown = Map<(Percent, Bool), Int>(), wet = Map<(Percent, Bool), Int>()
+  for seed in 0..2000 {
+    weather = Weather(seed)
+    for turn in 1..turns_per_week {
+      group = (weather.odds(turn).chance, weather.rain(turn - 1) > 0)
+      shown.increment(group)
+      if weather.rain(turn) > 0 { wet.increment(group) }
+    }
+  }
+
+  for group, count in shown {
+    chance = F64(group.0) / 100.0
+    deviation = (F64(count) * chance * (1.0 - chance)).sqrt()
+    expect (F64(wet.get(group) else 0) - F64(count) * chance).abs() <= 4.0 * deviation
+  }
+}
+
+test "every week starts fair and turns unsettled" (seed: u32) {
+  weather = Weather(seed)
+  expect weather.spells[..4].all(spell => spell.odds.chance <= 15)
+  expect weather.spells.count(spell => spell.odds.chance >= 40) >= 12
+}
+
+test "a night brings three hours' rain" (seed: u32, turn: Turn) {
+  rain = Weather(seed).odds(turn).rain
+  expect if calendar.is_night(turn) { rain is 3 | 6 | 9 } else { rain is 1..=3 }
+}
