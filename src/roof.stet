@@ -1,0 +1,169 @@
+// A roof's sections, and the work that may be done on each.
+import ./calendar { Time }
+
+// Where a section lies, counted from the top left. `downhill` is the section that it rests on and
+// drains into. There's none at the roof's edge, where the gutter is.
+pub data Place { row: Size, column: Size, downhill: Size? }
+
+// Sections are listed from the ridge down, so water only ever moves to a later one.
+pub type Layout = List<Place>
+  where every at in 0..it.size {
+    if it[at].downhill is some(below) { at < below < it.size }
+  }
+
+pub type Surface = worn | open | tarped | shingled
+
+// `ordered` boards are still rotten, and their lumber comes at that time.
+pub type Boards = sound | rotten | ordered(Time)
+
+// `boards` is private, so that the screen can't give away what worn shingles hide.
+pub type Section {
+  pub readonly place: Place,
+  pub readonly surface: Surface,
+  pub readonly sags: Bool,
+  boards: Boards,
+}
+
+// How the crew finds a section. It can see a sag, but not rot.
+pub data Condition { sags: Bool, has_rot: Bool }
+
+pub type Roof { pub readonly sections: List<Section> }
+  claim every at in 0..@sections.size {
+    if @sections[at].place.downhill is some(below) { at < below < @sections.size }
+  }
+
+  // New shingles lie only above a finished section, or at the edge.
+  claim every at in 0..@sections.size {
+    if @sections[at].surface is :shingled and @sections[at].place.downhill is some(below) {
+      @sections[below].surface is :shingled
+    }
+  }
+
+  // There's never rot under new shingles.
+  claim every section in @sections {
+    if section.surface is :shingled { section.boards is :sound }
+  }
+
+  // Finished work is never undone.
+  claim every method {
+    @sections.size == (old self).sections.size and every at in 0..@sections.size {
+      if (old self).sections[at].surface is :shingled { @sections[at].surface is :shingled }
+    }
+  }
+
+pub type Task = strip | mend | shingle | tarp
+
+pub type Refusal =
+  | already_finished
+  | already_stripped
+  | already_tarped
+  | not_stripped
+  | nothing_to_mend
+  | lumber_not_ordered
+  | lumber_not_here
+  | still_rotten
+  | unfinished_below
+
+pub fn Roof.new(layout: Layout, conditions: [Condition]) -> Roof {
+  require conditions.size == layout.size
+
+  Roof {
+    sections: List.filled_by(layout.size, at => Section {
+      place: layout[at],
+      surface: :worn,
+      sags: conditions[at].sags,
+      boards: if conditions[at].has_rot { :rotten } else { :sound },
+    }),
+  }
+}
+
+// Returns none while worn shingles hide the boards.
+pub fn Section.visible_boards(self) -> Boards? {
+  if @surface is :worn { none } else { @boards }
+}
+
+pub fn Section.needs_lumber(self) -> Bool { @visible_boards() == some(:rotten) }
+
+pub fn Roof.count(self, surface: Surface) -> Size {
+  @sections.count(section => section.surface == surface)
+}
+
+pub fn Roof.is_finished(self) -> Bool { @sections.all(section => section.surface is :shingled) }
+
+// Says why a task can't be done now, or returns none if it can.
+pub fn Roof.refusal(self, task: Task, at: Size, now: Time) -> Refusal? {
+  require at < @sections.size
+
+  section = @sections[at]
+  if section.surface is :shingled { return :already_finished }
+  if section.surface is :worn {
+    return if task is :strip { none } else { :not_stripped }
+  }
+
+  match task {
+    :strip => :already_stripped
+    :tarp => if section.surface is :tarped { :already_tarped } else { none }
+    :mend => match section.boards {
+      :sound => :nothing_to_mend
+      :rotten => :lumber_not_ordered
+      :ordered(due) => if now < due { :lumber_not_here } else { none }
+    }
+    :shingle if section.boards is not :sound => :still_rotten
+    :shingle => if @is_supported(at) { none } else { :unfinished_below }
+  }
+}
+
+fn Roof.is_supported(self, at: Size) -> Bool {
+  require at < @sections.size
+
+  below = @sections[at].place.downhill else return true
+  @sections[below].surface is :shingled
+}
+
+// Mending or shingling a section takes the tarp off it.
+pub fn Roof.work(edit self, task: Task, at: Size, now: Time) {
+  require at < @sections.size
+
+  spec before = (old @sections)[at]
+  claim fails == ((old self).refusal(task, at, now) is not none)
+  claim if fails { self == old self }
+
+  // Boards change only by mending, and only once their lumber has come.
+  claim every other in 0..@sections.size {
+    if @sections[other].boards != (old @sections)[other].boards {
+      other == at and task is :mend and before.boards is :ordered(due) and due <= now
+    }
+  }
+
+  // Sound, stripped boards can always be shingled at the edge, or above a finished section.
+  claim if task is :shingle and before.surface is :open | :tarped and before.boards is :sound {
+    (@sections[at].surface is :shingled) == match before.place.downhill {
+      some(below) => (old @sections)[below].surface is :shingled
+      none => true
+    }
+  }
+
+  if @refusal(task, at, now) is some(reason) { fail reason }
+  match task {
+    :strip => @sections[at].surface = :open
+    :mend => @sections[at] = Section { ..@sections[at], surface: :open, boards: :sound }
+    :shingle => @sections[at].surface = :shingled
+    :tarp => {
+      center = @sections[at].place
+      @sections = @sections.map(section => section.under_tarp(center))
+    }
+  }
+}
+
+// A tarp is three sections wide, and covers whichever of them are open.
+fn Section.under_tarp(self, center: Place) -> Section {
+  is_reached = @place.row == center.row and (@place.column - center.column).abs() <= 1
+  if is_reached and @surface is :open { Section { ..self, surface: :tarped } } else { self }
+}
+
+// Orders lumber for all the rot that's in sight and has none coming.
+pub fn Roof.order_lumber(edit self, due: Time) {
+  @sections = @sections.map(section => {
+    if section.needs_lumber() { Section { ..section, boards: :ordered(due) } } else { section }
+  })
+}
