@@ -1,0 +1,127 @@
+// One house from the crew's arrival to its bill: the roof, the water that got in, and the money.
+import random
+import ./calendar { Time, Turn }
+import ./houses { Dollars, House, Room }
+import ./roof { Condition, Roof, Task }
+import ./runoff { Runoff }
+import ./weather { Percent, Rain }
+
+pub const section_pay = 200
+pub const board_cost = 20
+pub const delivery_fee = 60
+pub const delivery_hours = 4
+
+// A ceiling is ruined once it has taken this many units of rain. It doesn't dry during a job.
+pub const ceiling_limit = 6
+
+pub data Ceiling { room: Room, water: Int = 0 }
+
+pub fn Ceiling.is_ruined(self) -> Bool { @water >= ceiling_limit }
+
+pub type Job {
+  pub readonly house: House,
+  pub readonly roof: Roof,
+  pub readonly ceilings: List<Ceiling>,
+  pub readonly fallen: Int = 0,
+  pub readonly gutter: Int = 0,
+  pub readonly lumber_cost: Dollars = 0,
+}
+  // All the rain that has fallen on this job is in the gutters or the ceilings.
+  claim @fallen == @gutter + @ceilings.sum(ceiling => ceiling.water)
+
+pub fn rot_chance(sags: Bool) -> Percent {
+  if sags { 70 } else { 15 }
+}
+
+const sag_chance = 30
+
+// All the rot is placed here, before any work is done.
+pub fn Job.new(house: House, seed: Int) -> Job {
+  var rng = random.new(seed)
+  Job.in_condition(house, house.layout().map(_ => {
+    sags = rng.below(100) < sag_chance
+    Condition { sags, has_rot: rng.below(100) < rot_chance(sags) }
+  }))
+}
+
+fn Job.in_condition(house: House, conditions: [Condition]) -> Job {
+  Job {
+    house,
+    roof: Roof(house.layout(), conditions),
+    ceilings: house.rooms.map(room => Ceiling { room }),
+  }
+}
+
+pub fn Job.work(edit self, task: Task, at: Size, now: Time) {
+  require at < @roof.sections.size
+
+  claim if fails { self == old self }
+
+  @roof.work(task, at, now)
+}
+
+// A late order comes first thing in the morning.
+pub fn delivery_time(now: Turn) -> Time { min(now + delivery_hours, calendar.next_morning(now)) }
+
+// What it would cost to order lumber now, or none if there's no call for any.
+pub fn Job.lumber_quote(self) -> Dollars? {
+  count = @roof.sections.count(section => section.needs_lumber())
+  if count == 0 { none } else { delivery_fee + count * board_cost }
+}
+
+pub type OrderRefusal = no_rot_in_sight | too_late
+
+pub fn Job.order_lumber(edit self, now: Turn) {
+  claim if fails { self == old self }
+
+  cost = @lumber_quote() else fail OrderRefusal.no_rot_in_sight
+  due = delivery_time(now)
+  if calendar.working_hours_left(due) == 0 { fail OrderRefusal.too_late }
+  @roof.order_lumber(due)
+  @lumber_cost += cost
+}
+
+pub fn Job.rain_on(edit self, rain: Rain) -> Runoff {
+  claim @fallen == old @fallen + rain * @roof.sections.size
+
+  // A ceiling gets wetter only if a section over it is open.
+  claim every column in 0..@ceilings.size {
+    @ceilings[column] == (old @ceilings)[column] or any section in @roof.sections {
+      section.place.column == column and section.surface is :open
+    }
+  }
+
+  flow = runoff.pour(@roof, rain)
+  for at, amount in flow.leaked { @ceilings[@roof.sections[at].place.column].water += amount }
+  @gutter += flow.gutter
+  @fallen += rain * @roof.sections.size
+  flow
+}
+
+pub data Bill { shingling: Dollars, bonus: Dollars, lumber: Dollars, ceilings: Dollars }
+
+pub fn Bill.total(self) -> Dollars { @shingling + @bonus - @lumber - @ceilings }
+
+// The bill, if the job ended now.
+pub fn Job.bill(self) -> Bill {
+  spec sections = @roof.sections
+  claim result.total()
+    == section_pay * sections.count(section => section.surface is :shingled)
+      + (if sections.all(section => section.surface is :shingled) { @house.bonus } else { 0 })
+      - @lumber_cost
+      - @ceilings.filter(each => each.water >= ceiling_limit).sum(each => each.room.ceiling_cost)
+
+  // Nobody pays for a ceiling that's only damp.
+  claim if @ceilings.all(ceiling => ceiling.water < ceiling_limit) { result.ceilings == 0 }
+
+  Bill {
+    shingling: section_pay * @roof.count(:shingled),
+    bonus: if @roof.is_finished() { @house.bonus } else { 0 },
+    lumber: @lumber_cost,
+    ceilings: @ruined_ceilings().sum(ceiling => ceiling.room.ceiling_cost),
+  }
+}
+
+pub fn Job.ruined_ceilings(self) -> List<Ceiling> {
+  @ceilings.filter(ceiling => ceiling.is_ruined())
+}
