@@ -1,0 +1,81 @@
+// A whole game: the jobs share one clock and one sky.
+import random
+import ./calendar { Time, Turn, turns_per_week }
+import ./houses { Dollars }
+import ./job { Job }
+import ./roof { Task }
+import ./runoff { Runoff }
+import ./weather { Odds, Rain, Weather }
+
+pub type Move = work(Task, Size) | wait
+
+// What happened in one turn. The work comes first, and then the rain.
+pub data Report { turn: Turn, move: Move, rain: Rain, runoff: Runoff }
+
+pub type TooDark {}
+
+// `job` is none once the week is over. `weather` is private, so the screen sees only the odds.
+pub type Week {
+  pub readonly seed: u32,
+  pub readonly now: Time = 0,
+  pub readonly job: Job?,
+  pub readonly settled: List<Job> = [],
+  weather: Weather,
+}
+  claim @job is none or @now < turns_per_week
+
+  // Nothing that the player does changes the weather.
+  claim every method { @weather == (old self).weather }
+
+  // A bill that has been settled stays as it was.
+  claim every method {
+    (old self).settled.size <= @settled.size
+      and @settled[..(old self).settled.size] == (old self).settled
+  }
+
+pub fn Week.new(seed: u32) -> Week { Week { seed, job: nth_job(seed, 0), weather: Weather(seed) } }
+
+// Each house has its own stream of the seed, so its rot doesn't depend on how the week has gone.
+fn nth_job(seed: u32, index: Size) -> Job? {
+  house = try houses.all.get(index)
+  var rng = random.stream(seed, index + 1)
+  Job(house, rng.below(Int.max_value()))
+}
+
+pub fn Week.odds(self, turn: Turn) -> Odds { @weather.odds(turn) }
+
+pub fn Week.earnings(self) -> Dollars { @settled.sum(done => done.bill().total()) }
+
+// This is a phone call, so it takes no time.
+pub fn Week.order_lumber(edit self) {
+  claim @now == old @now and @settled == old @settled
+  claim if fails { self == old self }
+
+  edit current = @job else panic("the week is over")
+  current.order_lumber(@now)
+}
+
+pub fn Week.take_turn(edit self, move: Move) -> Report {
+  claim if fails { self == old self }
+
+  // Whatever the move, it takes one turn, and meets the rain that was drawn for that turn.
+  claim if succeeds {
+    @now == old @now + 1 and result.rain == (old @weather).rain(old @now)
+  }
+
+  edit current = @job else panic("the week is over")
+  if move is :work(task, at) {
+    if calendar.is_night(@now) { fail TooDark {} }
+    current.work(task, at, @now)
+  }
+
+  rain = @weather.rain(@now)
+  report = Report { turn: @now, move, rain, runoff: current.rain_on(rain) }
+  @now += 1
+  if current.roof.is_finished() or @now == turns_per_week {
+    @settled.push(current)
+    @job = if calendar.working_hours_left(@now) > 0 { nth_job(@seed, @settled.size) } else { none }
+  }
+
+  report
+}
