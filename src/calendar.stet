@@ -19,6 +19,11 @@ pub fn working_hours_left(time: Time) -> Int {
   (turns_per_week - time) - (day_names.size - time / turns_per_day)
 }
 
+// Counts working hours only.
+pub fn hours_between(from: Time, to: Time) -> Int {
+  working_hours_left(from) - working_hours_left(to)
+}
+
 pub fn day_name(turn: Turn) -> Str { day_names[turn / turns_per_day] }
 
 pub fn hour_name(turn: Turn) -> Text {
@@ -31,3 +36,4 @@ expect [0, 5, 11, 12, 13].map(turn => hour_name(turn)) == ["7am", "noon", "6pm",
 expect day_name(12) == "Monday" and day_name(13) == "Tuesday" and day_name(90) == "Sunday"
 expect next_morning(0) == 13 and next_morning(12) == 13 and next_morning(90) == turns_per_week
 expect [0, 12, 13, 90, 91].map(time => working_hours_left(time)) == [84, 72, 72, 0, 0]
+expect hours_between(0, 4) == 4 and hours_between(11, 13) == 1
