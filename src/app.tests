@@ -1,0 +1,54 @@
+import ./houses
+
+test "each hour brings up the next section to work on, from the eaves up" {
+  var app = App(2)
+  expect app.selected == 3
+  app.move_selection(:left)
+  app.work(:strip)
+  expect app.selected == 2
+  app.work(:shingle)
+  expect app.selected == 3
+}
+
+test "a refused move is explained, and takes no time" {
+  var app = App(1)
+  app.work(:shingle)
+  expect app.notice == some(:refused(:not_stripped))
+  app.order_lumber()
+  expect app.notice == some(:not_ordered(:no_rot_in_sight)) and app.week == Week(1)
+}
+
+fn count_reachable(take app: App) -> Size {
+  var found: List<Size> = [app.selected], next = 0
+  while next < found.size {
+    for direction in Direction.all {
+      app.selected = found[next]
+      app.move_selection(direction)
+      found.push_unique(app.selected)
+    }
+
+    next += 1
+  }
+
+  found.size
+}
+
+test "following the sections that come up leads to every house, where arrows reach them all" {
+  var app = App(2), visited = Set<Text>()
+  while app.week.job is some(current) {
+    visited.add(current.house.name)
+    expect count_reachable(app) == current.roof.sections.size
+
+    before = app.week.now
+    for task in [Task.shingle, Task.mend, Task.strip, Task.tarp] {
+      if app.week.now == before {
+        app.order_lumber()
+        app.work(task)
+      }
+    }
+
+    if app.week.now == before { app.take_turn(:wait) }
+  }
+
+  expect visited.size == houses.all.size
+}
