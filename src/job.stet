@@ -63,6 +63,8 @@ pub fn Job.work(edit self, task: Task, at: Size, now: Time) {
 // A late order comes first thing in the morning.
 pub fn delivery_time(now: Turn) -> Time { min(now + delivery_hours, calendar.next_morning(now)) }
 
+pub fn can_deliver(now: Turn) -> Bool { calendar.working_hours_left(delivery_time(now)) > 0 }
+
 // What it would cost to order lumber now, or none if there's no call for any.
 pub fn Job.lumber_quote(self) -> Dollars? {
   count = @roof.sections.count(section => section.needs_lumber())
@@ -75,9 +77,8 @@ pub fn Job.order_lumber(edit self, now: Turn) {
   claim if fails { self == old self }
 
   cost = @lumber_quote() else fail OrderRefusal.no_rot_in_sight
-  due = delivery_time(now)
-  if calendar.working_hours_left(due) == 0 { fail OrderRefusal.too_late }
-  @roof.order_lumber(due)
+  if not can_deliver(now) { fail OrderRefusal.too_late }
+  @roof.order_lumber(delivery_time(now))
   @lumber_cost += cost
 }
 

@@ -1,10 +1,15 @@
 // What the screen shows, and what each key does.
 import extra/term_ui as ui
+import extra/tui { Style }
 import ./app { App }
+import ./calendar
+import ./houses
 import ./job { Job }
+import ./panels
 import ./runoff
 import ./scene { Scene }
 import ./sky { Sky }
+import ./words
 
 const frame_time = 150ms
 
@@ -13,10 +18,7 @@ pub fn random_seed() -> u32 { u32(Random.below(100_000)) }
 
 // This runs again after every key or timer, so the state changes only inside a handler.
 pub fn show(edit state: App) {
-  if state.shown_job() is some(current) {
-    ui.canvas(height: :fixed(3), (edit frame) => sky.draw_forecast(edit frame, state.week))
-    picture(state, current)
-  }
+  if state.shown_job() is some(current) { job_site(state, current) }
 
   if state.is_showing_bill {
     if ui.is_pressed(:enter, help: "pack up the truck") { state.close_bill() }
@@ -26,6 +28,39 @@ pub fn show(edit state: App) {
 
   if ui.is_pressed(:char('q'), help: "quit") { ui.quit() }
   ui.key_help()
+}
+
+fn job_site(state: App, current: Job) {
+  header(state, current)
+  ui.canvas(height: :fixed(3), (edit frame) => sky.draw_forecast(edit frame, state.week))
+  ui.row(() => {
+    picture(state, current)
+    ui.column(width: :fixed(26), () => {
+      if state.is_showing_bill { return panels.bill(current) }
+      panels.section(state.week, current, state.selected)
+      panels.running_total(current)
+    })
+  })
+
+  ui.column(height: :fixed(2), () => {
+    for line in words.narration(state, current) { ui.label(line.text, style: line.style) }
+  })
+}
+
+fn header(state: App, current: Job) {
+  week = state.week
+  day = if calendar.Turn.of(week.now) is some(turn) {
+    calendar.day_name(turn)
+  } else {
+    "Week's end"
+  }
+
+  number = week.settled.size + (if state.is_showing_bill { 0 } else { 1 })
+  ui.row(gap: 3, padding: (1, 0), style: Style { reverse: true }, () => {
+    ui.label("{day}, {calendar.working_hours_left(week.now).with_noun("hour", "hours")} left")
+    ui.label("Job {number}/{houses.all.size}: {current.house.name}", align: :center, width: :fill)
+    ui.label("Earned {words.money(week.earnings())}")
+  })
 }
 
 fn picture(state: App, current: Job) {

@@ -1,0 +1,83 @@
+// The panels beside the picture.
+import extra/term_ui as ui
+import extra/tui { Style }
+import ./houses { Dollars }
+import ./job { Job, ceiling_limit }
+import ./palette
+import ./runoff
+import ./week { Week }
+import ./words
+
+pub fn section(game: Week, current: Job, at: Size) {
+  selected = current.roof.sections[at]
+  ceiling = current.ceilings[selected.place.column]
+  odds = game.odds(game.now)
+  threat = runoff.pour(current.roof, odds.rain).reached[at]
+  ui.panel("Over the {ceiling.room.name.lower_ascii()}", height: :fill, padding: (1, 0), () => {
+    (surface, boards) = words.condition(selected, game.now)
+    ui.label(surface, style: palette.strong)
+    ui.label(boards)
+    match current.roof.refusal(:shingle, at, game.now) {
+      none => ui.label("Ready to shingle", style: palette.good)
+      some(:unfinished_below) => ui.label("Finish below it first", style: palette.caution)
+      else => ui.label("")
+    }
+
+    if selected.surface is :shingled or odds.chance == 0 { return }
+    ui.spacer()
+    ui.text(
+      "{odds.chance}% chance that {threat.with_noun("unit", "units")} of rain will reach it this turn."
+    )
+    if ceiling.is_ruined() { return ui.label("Ceiling already lost") }
+    spare = ceiling_limit - ceiling.water
+    style = if threat >= spare { palette.danger } else { palette.plain }
+    ui.label("{spare} would ruin the room", style: style)
+  })
+}
+
+fn amount_row(title: Str, amount: Dollars, style: Style = palette.plain) {
+  ui.row(style: style, () => {
+    ui.label(title, width: :fill)
+    ui.label(words.money(amount))
+  })
+}
+
+pub fn running_total(current: Job) {
+  so_far = current.bill()
+  ui.panel("This job", padding: (1, 0), () => {
+    shingling_row(current)
+    amount_row("Lumber", -so_far.lumber)
+    amount_row("Ceilings", -so_far.ceilings)
+    amount_row("So far", so_far.total(), palette.strong)
+    amount_row("Bonus if done", current.house.bonus, palette.faint)
+  })
+}
+
+fn shingling_row(current: Job) {
+  progress = "{current.roof.count(:shingled)}/{current.roof.sections.size}"
+  amount_row("Shingled {progress}", current.bill().shingling)
+}
+
+pub fn bill(done: Job) {
+  final = done.bill()
+  title = if done.roof.is_finished() { "Job done" } else { "Out of time" }
+  ui.panel(title, height: :fill, padding: (1, 1), border_style: palette.caution, () => {
+    shingling_row(done)
+    amount_row("Bonus", final.bonus)
+    amount_row("Lumber", -final.lumber)
+    ui.label("")
+
+    ruined = done.ruined_ceilings()
+    ui.label(if ruined.is_empty() { "No ceilings ruined" } else { "Ceilings ruined:" })
+    for ceiling in ruined {
+      amount_row(" {ceiling.room.name}", -ceiling.room.ceiling_cost, palette.danger)
+    }
+
+    ui.separator()
+    amount_row(
+      "Your pay",
+      final.total(),
+      if final.total() > 0 { palette.good } else { palette.danger },
+    )
+  })
+}

@@ -1,0 +1,148 @@
+// Puts the state of the game into sentences.
+import extra/tui { Run }
+import ./app { App, Notice }
+import ./calendar { Time }
+import ./houses { Dollars }
+import ./job { Job, ceiling_limit }
+import ./palette
+import ./roof { Refusal, Section }
+import ./week { Move, Report, Week }
+
+pub fn money(amount: Dollars) -> Text {
+  "{if amount < 0 { "-" } else { "" }}${amount.abs().with_commas()}"
+}
+
+table refusal_text(reason: Refusal) -> Str {
+  :already_finished   => "That section is finished."
+  :already_stripped   => "That section is already stripped."
+  :already_tarped     => "That section is already under a tarp."
+  :not_stripped       => "The old shingles are still on, and still shed rain. Strip them first."
+  :nothing_to_mend    => "Those boards are sound."
+  :lumber_not_ordered => "There's no lumber for it. Press o to order some."
+  :lumber_not_here    => "Its lumber hasn't come yet."
+  :still_rotten       => "Nails won't hold in rot. Mend it first."
+  :unfinished_below   => "Shingles overlap from below. Finish the section that the arrow points to."
+}
+
+fn notice_line(notice: Notice, now: Time) -> Run {
+  text: Text = match notice {
+    :refused(reason) => refusal_text(reason)
+    :too_dark => "It's too dark to work. Press w to wait for morning."
+    :ordered => "The yard will have it here by {calendar.hour_name(job.delivery_time(now))}."
+    :not_ordered(:no_rot_in_sight) => "Lumber is cut to fit, and you've uncovered no new rot."
+    :not_ordered(:too_late) => "The yard can't deliver before the week is out."
+  }
+
+  Run { text, style: if notice is :ordered { palette.good } else { palette.caution } }
+}
+
+fn deed(move: Move, current: Job) -> Str {
+  match move {
+    :wait => "The crew waits."
+    :work(:strip, at) if current.roof.sections[at].needs_lumber() => "Jo strips it: rot!"
+    :work(:strip, _) => "Jo strips it: sound."
+    :work(:mend, _) => "Dad fits new boards."
+    :work(:shingle, _) => "Mom nails it down."
+    :work(:tarp, _) => "You lash the tarp."
+  }
+}
+
+// The rooms whose ceilings gave way in this turn.
+fn newly_ruined(report: Report, current: Job) -> List<Text> {
+  var before = copy current.ceilings, names = List<Text>()
+  for at, amount in report.runoff.leaked {
+    before[current.roof.sections[at].place.column].water -= amount
+  }
+
+  for column, ceiling in current.ceilings {
+    if ceiling.is_ruined() and not before[column].is_ruined() {
+      names.push(ceiling.room.name.lower_ascii())
+    }
+  }
+
+  names
+}
+
+fn report_line(report: Report, current: Job) -> Run {
+  opening = if calendar.is_night(report.turn) {
+    "The night passes."
+  } else {
+    deed(report.move, current)
+  }
+
+  leaked = report.runoff.leaked.sum()
+  if report.rain == 0 { return Run { text: "{opening} It stays dry." } }
+  if leaked == 0 {
+    return Run { text: "{opening} It rains, and the gutters take it all.", style: palette.good }
+  }
+
+  damage: Text = match newly_ruined(report, current) {
+    [] => ""
+    [name] => " Down comes the {name} ceiling."
+    names => " Down come {names.size} ceilings."
+  }
+
+  Run {
+    text: "{opening} Rain! {leaked.with_noun("unit leaks", "units leak")} in.{damage}",
+    style: palette.danger,
+  }
+}
+
+// The most pressing thing that the player may have overlooked.
+fn advice(game: Week, current: Job) -> Run {
+  if calendar.is_night(game.now) {
+    return Run { text: "Night falls. Press w to wait for morning." }
+  }
+
+  open = current.roof.count(:open)
+  text: Text = if calendar.is_night(game.now + 1) {
+    chance = game.odds(game.now + 1).chance
+    "Last hour of light, with {open.with_noun("section", "sections")} open and a {chance}% chance of rain tonight."
+  } else if current.lumber_quote() is some(cost) and job.can_deliver(game.now) {
+    "Press o to order lumber for {money(cost)}. The call takes no time."
+  } else {
+    ""
+  }
+
+  Run { text, style: palette.caution }
+}
+
+// The two lines below the picture.
+pub fn narration(state: App, current: Job) -> List<Run> {
+  game = state.week
+  headline = if state.report is some(report) {
+    report_line(report, current)
+  } else {
+    Run { text: "" }
+  }
+
+  if state.notice is some(notice) { return [headline, notice_line(notice, game.now)] }
+  if state.is_showing_bill { return [headline] }
+  if state.report is none {
+    return current.house.story.lines().map(line => Run { text: line })
+  }
+
+  [headline, advice(game, current)]
+}
+
+// What a section is like, and what it needs.
+pub fn condition(section: Section, now: Time) -> (Text, Text) {
+  surface = match section.surface {
+    :worn => if section.sags { "Old shingles, sagging" } else { "Old shingles" }
+    :open => "Open to the sky"
+    :tarped => "Under a tarp"
+    :shingled => "New shingles"
+  }
+
+  boards: Text = match section.visible_boards() {
+    none => "{job.rot_chance(section.sags)}% chance of rot"
+    some(:sound) => "Sound boards"
+    some(:rotten) => "Rot: needs lumber"
+    some(:ordered(due)) if due <= now => "Rot: lumber is here"
+    some(:ordered(due)) => "Rot: lumber by {calendar.hour_name(due)}"
+  }
+
+  (surface, boards)
+}
+
+expect money(1200) == "$1,200" and money(-80) == "-$80"
