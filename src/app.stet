@@ -16,6 +16,8 @@ pub data App {
   report: Report? = none,
   notice: Notice? = none,
   is_showing_bill: Bool = false,
+  is_showing_rules: Bool = false,
+  is_confirming_quit: Bool = false,
 }
 
 pub fn App.new(seed: u32) -> App {

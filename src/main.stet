@@ -36,11 +36,11 @@ fn run_on_screen(edit app: App) -> ui.Ending {
 fn main() -> u8 {
   options = cli.read<Options>("open-roof") catch e { return cli.report(e) }
   var app = App(options.week else view.random_seed())
+  app.is_showing_rules = true
   ending = run_on_screen(edit app) catch e {
     return io.report(1, "open-roof: can't use the terminal: {e}")
   }
 
-  // Save the user's work however it ended, but act on what they chose only after a quit.
   match ending {
     :quit => 0
     :interrupted => 130  // as a shell reports Ctrl-C

@@ -35,11 +35,15 @@ pub fn section(game: Week, current: Job, at: Size) {
   })
 }
 
-fn amount_row(title: Str, amount: Dollars, style: Style = palette.plain) {
+pub fn amount_row(title: Str, amount: Dollars, style: Style = palette.plain) {
   ui.row(style: style, () => {
     ui.label(title, width: :fill)
     ui.label(words.money(amount))
   })
+}
+
+pub fn total_row(title: Str, amount: Dollars) {
+  amount_row(title, amount, if amount > 0 { palette.good } else { palette.danger })
 }
 
 pub fn running_total(current: Job) {
@@ -74,10 +78,6 @@ pub fn bill(done: Job) {
     }
 
     ui.separator()
-    amount_row(
-      "Your pay",
-      final.total(),
-      if final.total() > 0 { palette.good } else { palette.danger },
-    )
+    total_row("Your pay", final.total())
   })
 }

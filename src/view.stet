@@ -5,12 +5,16 @@ import ./app { App }
 import ./calendar
 import ./houses
 import ./job { Job }
+import ./pages
 import ./panels
 import ./runoff
 import ./scene { Scene }
 import ./sky { Sky }
 import ./words
 
+const board_width = 80
+const min_board_height = 24
+const max_board_height = 28
 const frame_time = 150ms
 
 // It's kept short, so that a player can pass it on.
@@ -18,16 +22,66 @@ pub fn random_seed() -> u32 { u32(Random.below(100_000)) }
 
 // This runs again after every key or timer, so the state changes only inside a handler.
 pub fn show(edit state: App) {
-  if state.shown_job() is some(current) { job_site(state, current) }
+  ui.with_size((columns, rows) => {
+    if columns < board_width or rows < min_board_height {
+      ui.text("Make the terminal at least {board_width} by {min_board_height}, or press q to quit.")
+      return quit_key(edit state)
+    }
 
-  if state.is_showing_bill {
-    if ui.is_pressed(:enter, help: "pack up the truck") { state.close_bill() }
-  } else if state.week.job is not none {
-    roofing_keys(edit state)
+    ui.row(height: :fixed(min(rows, max_board_height)), () => {
+      ui.spacer()
+      ui.column(width: :fixed(board_width), () => board(edit state))
+      ui.spacer()
+    })
+  })
+
+  if state.is_confirming_quit { quit_dialog(edit state) }
+}
+
+fn board(edit state: App) {
+  if state.is_showing_rules {
+    pages.rules()
+    if ui.is_pressed(:enter, help: "up the ladder")
+        or ui.is_pressed(:escape)
+        or ui.is_pressed(:char('?')) {
+      state.is_showing_rules = false
+    }
+  } else if state.shown_job() is some(current) {
+    job_site(state, current)
+    if not state.is_showing_bill {
+      roofing_keys(edit state)
+    } else if ui.is_pressed(:enter, help: "pack up the truck") {
+      state.close_bill()
+    }
+  } else {
+    pages.takings(state.week)
+    if ui.is_pressed(:char('p'), help: "play a new week") { state = App(random_seed()) }
+    if ui.is_pressed(:char('r'), help: "replay this one") { state = App(state.week.seed) }
   }
 
-  if ui.is_pressed(:char('q'), help: "quit") { ui.quit() }
+  quit_key(edit state)
   ui.key_help()
+}
+
+// A week isn't saved, and q is next to w, so this asks before dropping one that's under way.
+fn quit_key(edit state: App) {
+  if not ui.is_pressed(:char('q'), help: "quit") { return }
+  if state.week.now > 0 and state.week.job is not none {
+    state.is_confirming_quit = true
+  } else {
+    ui.quit()
+  }
+}
+
+fn quit_dialog(edit state: App) {
+  ui.dialog("quit", "Give up on week {state.week.seed}?", () => {
+    if ui.is_pressed(:char('y'), help: "quit") { ui.quit() }
+    if ui.is_pressed(:char('n'), help: "keep roofing") or ui.is_pressed(:escape) {
+      state.is_confirming_quit = false
+    }
+
+    ui.key_help()
+  })
 }
 
 fn job_site(state: App, current: Job) {
@@ -88,4 +142,5 @@ fn roofing_keys(edit state: App) {
   if ui.is_pressed(:char('t'), help: "tarp") { state.work(:tarp) }
   if ui.is_pressed(:char('o'), help: "order") { state.order_lumber() }
   if ui.is_pressed(:char('w'), help: "wait") { state.take_turn(:wait) }
+  if ui.is_pressed(:char('?'), help: "rules") { state.is_showing_rules = true }
 }

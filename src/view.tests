@@ -1,9 +1,10 @@
 // A Session runs the view with no terminal.
+import random
 
 const left = "\x1b[D"
 
-fn press(edit state: App, keys: Str) -> Text {
-  var session = ui.Session.new((80, 24))
+fn press(edit state: App, keys: Str, size: (Int, Int) = (80, 24)) -> Text {
+  var session = ui.Session.new(size)
   session.send_keys(keys)
   frame = session.render((edit provider) => with ui.View = edit provider { show(edit state) })
   frame.text()
@@ -45,4 +46,41 @@ test "a roof left open all week ruins a ceiling, which is announced once and bil
   while not state.is_showing_bill { screens.push(press(edit state, "w")) }
   expect screens.count(screen => screen.contains("Down comes the parlor ceiling.")) == 1
   expect press(edit state, "").contains("Your pay         -$400")
+}
+
+test "the rules fit on the screen, and no work is done behind them" {
+  var state = App(1)
+  screen = press(edit state, "?sw")
+  expect screen.contains("waiting for wood.") and not screen.contains("…")
+  expect press(edit state, "\r").contains("84 hours left")
+}
+
+test "quitting asks first once the week is under way" {
+  var state = App(2)
+  expect press(edit state, "{left}sq").contains("Give up on week 2?")
+  expect not press(edit state, "wn").contains("Give up") and state.week.now == 1
+}
+
+test "the week ends with the books, and can be replayed" {
+  var state = App(2)
+  screen = press(edit state, "{left}sn{"w".repeat(100)}\r")
+  expect screen.count("$200") == 2 and screen.count("never started") == 3
+  _ = press(edit state, "r")
+  expect state == App(2)
+}
+
+test "the game pauses on a screen that's too small" (columns: u8, rows: u8) {
+  var state = App(1)
+  _ = press(edit state, "s", (Int(columns), Int(rows)))
+  expect (state.week.now == 1) == (columns >= 80 and rows >= 24)
+}
+
+test "random keys play to the end of the week, and nothing on the way is cut off" {
+  set_time_limit(120s)
+  seed = each(0..8)
+  var state = App(u32(seed)), rng = random.new(seed)
+  keys = ["s", "m", "n", "n", "n", "o", "t", "\r", "\x1b[A", "\x1b[B", "\x1b[C", left, "onmsw"]
+  while state.shown_job() is not none {
+    expect not press(edit state, keys[rng.below(keys.size)]).contains("…")
+  }
 }

@@ -1,6 +1,4 @@
 // Types into the built program, PROGRAM, on a terminal of its own, and checks what it draws.
-//
-// Keep this to starting, a key or two and quitting. Test whole screens with a ui.Session.
 import exec
 import net
 import settings
@@ -28,9 +26,17 @@ fn main() {
   :started(child) = exec.start("{program} 2", options) else panic("it didn't start")
   terminal = Exec.stream(child, :input) else panic("it has no terminal")
   var screen = tui.Pane.new(80, 24, 0)
+  wait_for(terminal, edit screen, "Gathering Clouds")
+  terminal.add("\r".bytes)
   wait_for(terminal, edit screen, "Pantry")
   terminal.add("\x1b[Ds".bytes)
   wait_for(terminal, edit screen, "bare")
+
+  // Shingle that section, and sit out the rest of the week.
+  terminal.add("n{"w".repeat(89)}".bytes)
+  wait_for(terminal, edit screen, "Out of time")
+  terminal.add("\r".bytes)
+  wait_for(terminal, edit screen, "1 of 4 shingled, 0 ceilings ruined")
   terminal.add("q".bytes)
 
   // Read to the end, since it can't end while the terminal's buffer is full.

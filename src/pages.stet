@@ -1,0 +1,77 @@
+// The pages that fill the screen: the rules, and the week's takings.
+import extra/term_ui as ui
+import ./houses { Dollars }
+import ./job
+import ./palette
+import ./panels { amount_row }
+import ./week { Week }
+
+pub fn rules() {
+  ui.panel("Open Roof, Gathering Clouds", height: :fill, gap: 1, padding: (2, 0), () => {
+    ui.text("""
+      Mom, Dad, your sister Jo and you have one week to redo four roofs. Each
+      hour brings up a section. Work on it, or pick another with the arrows.
+      """)
+    ui.column(() => {
+      key_row("s strip", "Opens the section, and shows any rot. Sags often hide it.")
+      key_row("m mend", "Replaces rotten boards, once their lumber has come.")
+      key_row("n shingle", "Only at the gutter, or above a finished section.")
+      key_row("t tarp", "Covers an open section, and the one on each side of it.")
+      key_row("w wait", "Lets an hour, or the night, go by.")
+      key_row("o order", "Buys lumber for all the rot in sight. The call takes no")
+      key_row(
+        "",
+        "time, and the truck takes {job.delivery_hours} hours: ${job.delivery_fee}, plus ${job.board_cost} a section.",
+      )
+    })
+
+    ui.text("""
+      You work, and then the sky rolls its dice. A forecast of 40% •• is a 40%
+      chance of 2 units of rain on every section. It runs down the arrows to
+      the gutter, unless it meets an opening. {job.ceiling_limit} units ruin the ceiling below.
+      """)
+    ui.text("""
+      A job pays ${job.section_pay} a section and a bonus, less lumber and ruined ceilings.
+      Strip ahead while it's fair, or you'll spend the week waiting for wood.
+      """)
+  })
+}
+
+fn key_row(key: Str, meaning: Str) {
+  ui.row(() => {
+    ui.label(key, style: palette.caution, width: :fixed(12))
+    ui.label(meaning)
+  })
+}
+
+// The best crew in balance.tests makes about $5,500, and a flawless week about $6,800.
+table verdict(earnings: Dollars) -> Str {
+  ..=0        => "Mom has left the help-wanted page by your plate."
+  1..=2999    => "The plasterer sends a fruit basket, with his thanks."
+  3000..=4499 => "The bills are paid. Nobody mentions the weather at dinner."
+  4500..=5799 => "A good week. Dad is pricing a new ladder."
+  5800..=6499 => "The phone hasn't stopped ringing. You're booked until fall."
+  else        => "Grandpa nods, once. They're painting your name on the truck."
+}
+
+pub fn takings(game: Week) {
+  ui.panel("The books for week {game.seed}", height: :fill, gap: 1, padding: (7, 1), () => {
+    for index, house in houses.all {
+      ui.column(() => {
+        done = game.settled.get(index) else {
+          amount_row(house.name, 0)
+          return ui.label("  never started", style: palette.faint)
+        }
+
+        amount_row(house.name, done.bill().total(), palette.strong)
+        shingled = "{done.roof.count(:shingled)} of {done.roof.sections.size} shingled"
+        ruined = done.ruined_ceilings().size.with_noun("ceiling", "ceilings")
+        ui.label("  {shingled}, {ruined} ruined", style: palette.faint)
+      })
+    }
+
+    ui.separator()
+    panels.total_row("The week's pay", game.earnings())
+    ui.label(verdict(game.earnings()))
+  })
+}
