@@ -68,7 +68,7 @@ pub const all: List<House> = [
       room("Laundry", 200),
       room("Dining", 600),
       room("Library", 1200),
-      room("Music", 700),
+      room("Gallery", 700),
       room("Study", 400),
     ],
   },

@@ -7,6 +7,7 @@ pub const sun: Color = :numbered(226)
 pub const water: Color = :numbered(26)
 pub const raindrop: Color = :numbered(117)
 pub const wall: Color = :numbered(187)
+pub const brick: Color = :numbered(130)
 pub const stain: Color = :numbered(124)
 pub const metal: Color = :numbered(248)
 pub const grass: Color = :numbered(22)

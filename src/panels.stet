@@ -29,9 +29,12 @@ pub fn section(game: Week, current: Job, at: Size) {
       "{odds.chance}% chance that {threat.with_noun("unit", "units")} of rain will reach it this turn."
     )
     if ceiling.is_ruined() { return ui.label("Ceiling already lost") }
-    spare = ceiling_limit - ceiling.water
-    style = if threat >= spare { palette.danger } else { palette.plain }
-    ui.label("{spare} would ruin the room", style: style)
+    spare = ceiling_limit - 1 - ceiling.water
+    warning = if selected.surface is :open { palette.danger } else { palette.caution }
+    ui.label(
+      "The ceiling can take {spare}",
+      style: if threat > spare { warning } else { palette.plain },
+    )
   })
 }
 

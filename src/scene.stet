@@ -39,11 +39,11 @@ fn look_of(section: Section, now: Time) -> Look {
   }
 
   match section.surface {
-    :worn => Look(label, if section.sags { "~-_-" } else { "_.__|" }, 244, 240)
+    :worn => Look(label, if section.sags { "~-_-" } else { "╰╯╰╯╰ _╯" }, 246, 242)
     :open if section.visible_boards() == some(:sound) => Look(label, "═", 179, 136)
     :open => Look(label, "▒░═░", 100, 58)
-    :tarped => Look(label, "\u{2572} ", 39, 27)
-    :shingled => Look("", "┬─┴─", 173, 131)
+    :tarped => Look(label, "\u{2572} ", 43, 30)
+    :shingled => Look("", "╰╯", 209, 131)
   }
 }
 
@@ -53,6 +53,7 @@ pub fn Scene.draw(self, edit frame: Frame) {
   eaves = frame.rows - rows_below_roof
   top = eaves - @job.house.plan.size * cell_height
 
+  @draw_ridge(edit frame, left, top - 1)
   @draw_walls(edit frame, left, top)
   for at, section in @job.roof.sections {
     place = section.place
@@ -65,6 +66,16 @@ pub fn Scene.draw(self, edit frame: Frame) {
 
   @draw_gutter(edit frame, left, eaves)
   @draw_ground(edit frame)
+}
+
+fn Scene.draw_ridge(self, edit frame: Frame, left: Int, row: Int) {
+  width = @job.ceilings.size * cell_width
+  background = @sky.color()
+  frame.put(left, row, "▄".repeat(width), Style { color: palette.metal, background })
+
+  chimney = Style { color: palette.brick, background }
+  frame.put(left + width - 7, row - 1, "▄▄▄▄▄", chimney)
+  frame.put(left + width - 6, row, "███", chimney)
 }
 
 // The roof is drawn over these, which leaves just the gables.
@@ -97,18 +108,7 @@ fn Scene.slant(self, section: Section) -> Int {
 fn Scene.draw_section(self, edit frame: Frame, at: Size, left: Int, top: Int) {
   section = @job.roof.sections[at]
   look = look_of(section, @now)
-  texture = look.texture.char_list()
-  for row in 0..cell_height {
-    for column in 0..cell_width {
-      mark = if column == 0 {
-        '▏'
-      } else {
-        texture[(column + 2 * (top + row)).floor_mod(texture.size)]
-      }
-
-      frame.put(left + column, top + row, "{mark}", look.style)
-    }
-  }
+  @draw_texture(edit frame, look, left, top)
 
   lettering = Style { ..look.style, color: palette.white, bold: true }
   if not look.label.is_empty() {
@@ -126,6 +126,21 @@ fn Scene.draw_section(self, edit frame: Frame, at: Size, left: Int, top: Int) {
   }
 
   @draw_drain(edit frame, at, left, top + cell_height - 1, lettering)
+}
+
+// After rain, trickles run down over the texture.
+fn Scene.draw_texture(self, edit frame: Frame, look: Look, left: Int, top: Int) {
+  texture = look.texture.char_list()
+  for row in top..top + cell_height {
+    frame.put(left, row, "▏", look.style)
+    for column in left + 1..left + cell_width {
+      if (column * column + row - @sky.tick).floor_mod(13) < min(@sky.rain, 4) {
+        frame.put(column, row, "¦", Style { ..look.style, color: palette.raindrop, bold: true })
+      } else {
+        frame.put(column, row, "{texture[(column + row).floor_mod(texture.size)]}", look.style)
+      }
+    }
+  }
 }
 
 fn draw_outline(edit frame: Frame, left: Int, top: Int, style: Style) {

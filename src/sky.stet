@@ -59,7 +59,7 @@ pub fn Sky.color(self) -> Color {
     0..=19 => :numbered(75)
     20..=39 => :numbered(67)
     40..=59 => :numbered(60)
-    else => :numbered(238)
+    else => :numbered(236)
   }
 }
 

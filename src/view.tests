@@ -13,7 +13,7 @@ fn press(edit state: App, keys: Str, size: (Int, Int) = (80, 24)) -> Text {
 test "keys pick a section, strip it and shingle it" {
   var state = App(2)
   expect press(edit state, "{left}s").contains("bare")
-  expect press(edit state, "n").contains("┬─┴─") and state.week.now == 2
+  expect press(edit state, "n").contains("Shingled 1/4") and state.week.now == 2
 }
 
 test "the first screen has the job, the forecast and the keys" {
