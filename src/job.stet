@@ -84,6 +84,7 @@ pub fn Job.order_lumber(edit self, now: Turn) {
 
 pub fn Job.rain_on(edit self, rain: Rain) -> Runoff {
   claim @fallen == old @fallen + rain * @roof.sections.size
+  claim @roof == old @roof
 
   // A ceiling gets wetter only if a section over it is open.
   claim every column in 0..@ceilings.size {

@@ -63,6 +63,16 @@ pub fn Week.take_turn(edit self, move: Move) -> Report {
     @now == old @now + 1 and result.rain == (old @weather).rain(old @now)
   }
 
+  // That rain falls on the whole roof. A job that's finished is settled at once.
+  claim if succeeds and (old @job) is some(before) {
+    fallen = before.fallen + result.rain * before.roof.sections.size
+    if @settled.size == (old @settled).size {
+      @job is some(after) and after.fallen == fallen and not after.roof.is_finished()
+    } else {
+      @settled.size == (old @settled).size + 1 and @settled[@settled.size - 1].fallen == fallen
+    }
+  }
+
   edit current = @job else panic("the week is over")
   if move is :work(task, at) {
     if calendar.is_night(@now) { fail TooDark {} }
