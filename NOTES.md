@@ -16,3 +16,22 @@
 5. The weather is drawn from the odds that I'm shown, and never reacts to my choices.
 6. Each job pays me once, for what I shingled, less my lumber and the ceilings that I ruined.
 7. A move that's refused costs me nothing.
+
+## Other rules
+- The week is seven days of twelve hours, from 7am. Each night is one turn, in which nobody works,
+  and a wet night brings three hours' rain.
+- In each hour the work is done first, and then the rain falls.
+- The forecast shows 13 turns, and is never revised. Each turn's rain is drawn by itself.
+- The four jobs come in a fixed order, and none can be skipped. The next starts at once.
+- A job pays $200 for each shingled section, and the house's bonus if all of them are. A job that's
+  unfinished after Sunday night is settled as it stands. Finishing the week early earns no more.
+- A sagging section has a 70% chance of rot, and any other 15%.
+- An order costs $60, plus $20 a section. It comes in four hours, or by the next morning if that's
+  sooner. One that would come after the week's last working hour has begun is refused.
+- Old shingles, tarps and new shingles all shed every drop. Tarps cost only their hour, and mending
+  or shingling a section takes the tarp off that section alone.
+- A leak goes into the room under the section's column. Ceilings don't dry.
+- The section that comes up is the lowest that can be shingled, or else mended, or else stripped.
+  One that was just stripped or mended stays up.
+- Nothing is saved, so quitting a week that's under way asks first.
+- On a terminal that's too small, the game pauses until it's enlarged.
