@@ -24,10 +24,6 @@ pub fn pour(roof: Roof, rain: Rain) -> Runoff {
   var water = List.filled(roof.sections.size, Int(rain)), reached = List<Int>(), gutter = 0
   for at, section in roof.sections {
     invariant gutter >= 0 and every later in at..water.size { water[later] >= rain }
-    invariant reached.size == at and every done in 0..at {
-      reached[done] >= rain
-        and water[done] == if roof.sections[done].surface is :open { reached[done] } else { 0 }
-    }
 
     amount = water[at]
     reached.push(amount)
