@@ -51,6 +51,14 @@ pub type Roof { pub readonly sections: List<Section> }
     }
   }
 
+  // No section ever moves, drains another way, or starts or stops sagging.
+  claim every method {
+    every at in 0..@sections.size {
+      @sections[at].place == (old self).sections[at].place
+        and @sections[at].sags == (old self).sections[at].sags
+    }
+  }
+
 pub type Task = strip | mend | shingle | tarp
 
 pub type Refusal =
@@ -66,6 +74,15 @@ pub type Refusal =
 
 pub fn Roof.new(layout: Layout, conditions: [Condition]) -> Roof {
   require conditions.size == layout.size
+
+  // Each section is just as it was drawn, so its rot makes no difference to how it looks.
+  claim result.sections.size == layout.size
+  claim every at, section in result.sections {
+    section.place == layout[at]
+      and section.surface is :worn
+      and section.sags == conditions[at].sags
+      and section.boards == if conditions[at].has_rot { :rotten } else { :sound }
+  }
 
   Roof {
     sections: List.filled_by(layout.size, at => Section {
@@ -90,9 +107,26 @@ pub fn Roof.count(self, surface: Surface) -> Size {
 
 pub fn Roof.is_finished(self) -> Bool { @sections.all(section => section.surface is :shingled) }
 
+// When the rules allow a task.
+pub spec fn Roof.allows(self, task: Task, at: Size, now: Time) -> Bool {
+  section = @sections.get(at) else return false
+  is_stripped = section.surface is :open | :tarped
+  match task {
+    :strip => section.surface is :worn
+    :tarp => section.surface is :open
+    :mend => is_stripped and section.boards is :ordered(due) and due <= now
+    :shingle => is_stripped and section.boards is :sound and match section.place.downhill {
+      some(below) => @sections.get(below) is some(lower) and lower.surface is :shingled
+      none => true
+    }
+  }
+}
+
 // Says why a task can't be done now, or returns none if it can.
 pub fn Roof.refusal(self, task: Task, at: Size, now: Time) -> Refusal? {
   require at < @sections.size
+
+  claim (result is none) == @allows(task, at, now)
 
   section = @sections[at]
   if section.surface is :shingled { return :already_finished }
@@ -120,6 +154,21 @@ fn Roof.is_supported(self, at: Size) -> Bool {
   @sections[below].surface is :shingled
 }
 
+// True if this roof is `before`, with that one task done and nothing else changed.
+pub spec fn Roof.is_after_work(self, before: Roof, task: Task, at: Size) -> Bool {
+  center = before.sections.get(at)?.place else return false
+  @sections.size == before.sections.size and every other, was in before.sections {
+    is_beside = was.place.row == center.row and -1 <= was.place.column - center.column <= 1
+    @sections[other] == match task {
+      :strip if other == at => Section { ..was, surface: :open }
+      :mend if other == at => Section { ..was, surface: :open, boards: :sound }
+      :shingle if other == at => Section { ..was, surface: :shingled }
+      :tarp if is_beside and was.surface is :open => Section { ..was, surface: :tarped }
+      else => was
+    }
+  }
+}
+
 // Mending or shingling a section takes the tarp off it.
 pub fn Roof.work(edit self, task: Task, at: Size, now: Time) {
   require at < @sections.size
@@ -127,6 +176,7 @@ pub fn Roof.work(edit self, task: Task, at: Size, now: Time) {
   spec before = (old @sections)[at]
   claim fails == ((old self).refusal(task, at, now) is not none)
   claim if fails { self == old self }
+  claim if succeeds { @is_after_work(old self, task, at) }
 
   // Boards change only by mending, and only once their lumber has come.
   claim every other in 0..@sections.size {
