@@ -74,11 +74,72 @@ pub const all: List<House> = [
   },
 ]
 
+// What the plan has at that spot. Anywhere off the plan counts as wall.
+spec fn House.mark(self, row: Int, column: Int) -> u8 {
+  if 0 <= row < @plan.size and 0 <= column < @plan[row].size { @plan[row][column] } else { '.' }
+}
+
+// The column that a mark points to, in the row below it.
+spec fn House.aim(self, row: Int, column: Int) -> Int {
+  mark = @mark(row, column)
+  if mark == '/' { column - 1 } else if mark == '\\' { column + 1 } else { column }
+}
+
+// True if `places` has one section for each mark, which drains into the one that the mark points
+// to.
+pub spec fn House.is_drawn_by(self, places: [Place]) -> Bool {
+  is_complete = every row in 0..@plan.size {
+    every column in 0..@plan[row].size {
+      @mark(row, column) == '.'
+        or any place in places { place.row == row and place.column == column }
+    }
+  }
+
+  is_complete and every at, place in places {
+    aim = @aim(place.row, place.column)
+    @mark(place.row, place.column) != '.'
+      and (every other in 0..at {
+        places[other].row != place.row or places[other].column != place.column
+      })
+      and match place.downhill {
+        some(below) =>
+          places.get(below) is some(lower) and lower.row == place.row + 1 and lower.column == aim
+        none => @mark(place.row + 1, aim) == '.'
+      }
+  }
+}
+
 // The row and column of each section.
 fn House.cells(self) -> List<(Int, Int)> {
+  claim every row: Int {
+    every column: Int { result.has((row, column)) == (@mark(row, column) != '.') }
+  }
+
+  claim every at in 0..result.size {
+    every other in 0..at { result[other] != result[at] }
+  }
+
   var cells = List<(Int, Int)>()
   for row, line in @plan {
+    invariant every r: Int {
+      every c: Int { cells.has((r, c)) == (r < row and @mark(r, c) != '.') }
+    }
+
+    invariant every at in 0..cells.size {
+      every other in 0..at { cells[other] != cells[at] }
+    }
+
     for column, mark in line.bytes {
+      invariant every r: Int {
+        every c: Int {
+          cells.has((r, c)) == ((r < row or (r == row and c < column)) and @mark(r, c) != '.')
+        }
+      }
+
+      invariant every at in 0..cells.size {
+        every other in 0..at { cells[other] != cells[at] }
+      }
+
       if mark != '.' { cells.push((row, column)) }
     }
   }
@@ -93,6 +154,8 @@ table sideways_step(mark: u8) -> Int {
 }
 
 pub fn House.layout(self) -> Layout {
+  claim @is_drawn_by(result)
+
   cells = @cells()
   cells.map(((row, column)) => {
     Place {
@@ -103,8 +166,28 @@ pub fn House.layout(self) -> Layout {
   })
 }
 
+// In each house, only the bottom row drains to the gutter. Any other section rests on the one right
+// below it, or if that's a gable's wall, on the one beside the gable. There's a room under them
+// all.
+pub proof fn every_roof_drains_to_its_eaves() {
+  claim every house in all {
+    every row in 0..house.plan.size {
+      every column in 0..house.plan[row].size {
+        aim = house.aim(row, column)
+        if house.mark(row, column) != '.' {
+          column < house.rooms.size
+            and (row == house.plan.size - 1 or house.mark(row + 1, aim) != '.')
+            and (aim == column or house.mark(row + 1, column) == '.')
+        }
+      }
+    }
+  }
+}
+
 test "valleys lead around a gable" {
   expect all[1].layout().map(place => place.downhill) == [4, 4, 5, 5, none, none]
+  expect all[2].layout().map(place => place.downhill) == [4, 4, 5, 5, 6, 9, none, none, none, none]
+  expect all[3].layout().map(place => place.downhill) == [5, 5, 6, 7, 7, 8, 8, 8, none]
 }
 
 test "every section has a room under it, and rests on the one below or at the eaves" {

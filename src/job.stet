@@ -2,7 +2,7 @@
 import random
 import ./calendar { Time, Turn }
 import ./houses { Dollars, House, Room }
-import ./roof { Condition, Roof, Task }
+import ./roof { Condition, Roof, Section, Task }
 import ./runoff { Runoff }
 import ./weather { Percent, Rain }
 
@@ -28,6 +28,28 @@ pub type Job {
 }
   // All the rain that has fallen on this job is in the gutters or the ceilings.
   claim @fallen == @gutter + @ceilings.sum(ceiling => ceiling.water)
+
+  // The roof and the rooms are the house's own.
+  claim @house.is_drawn_by(@roof.sections.map(section => section.place))
+  claim @ceilings.map(ceiling => ceiling.room) == @house.rooms
+  claim every method { @house == (old self).house }
+
+// However the drains are numbered, on the week's houses no new shingles lie right above unfinished
+// work, and only those in the bottom row have no finished work in the row below.
+pub proof fn shingles_climb_from_the_eaves(current: Job, upper: Section) {
+  require houses.all.has(current.house)
+  require current.roof.sections.has(upper) and upper.surface is :shingled
+
+  spec next_row = current.roof.sections.filter(section => section.place.row == upper.place.row + 1)
+  claim every lower in next_row {
+    if lower.place.column == upper.place.column { lower.surface is :shingled }
+  }
+
+  claim upper.place.row == current.house.plan.size - 1
+    or any lower in next_row { lower.surface is :shingled }
+
+  houses.every_roof_drains_to_its_eaves()
+}
 
 pub fn rot_chance(sags: Bool) -> Percent {
   if sags { 70 } else { 15 }
