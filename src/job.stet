@@ -104,9 +104,28 @@ pub fn Job.order_lumber(edit self, now: Turn) {
   @lumber_cost += cost
 }
 
+// What leaks through the sections in one column.
+spec fn leaked_into(column: Int, sections: [Section], leaked: [Int]) -> Int {
+  range_list(0, leaked.size).sum(at => {
+    if sections.get(at)?.place.column == column { leaked.get(at) else 0 } else { 0 }
+  })
+}
+
+// True if this job's water is what `before` had, and `flow` besides. Each leak is in the room
+// below.
+pub spec fn Job.is_after_flow(self, before: Job, flow: Runoff) -> Bool {
+  @gutter == before.gutter + flow.gutter
+    and @ceilings.size == before.ceilings.size
+    and every column, ceiling in @ceilings {
+      ceiling.water
+        == before.ceilings[column].water + leaked_into(column, @roof.sections, flow.leaked)
+    }
+}
+
 pub fn Job.rain_on(edit self, rain: Rain) -> Runoff {
+  claim result.follows_slopes(@roof, rain) and @is_after_flow(old self, result)
   claim @fallen == old @fallen + rain * @roof.sections.size
-  claim @roof == old @roof
+  claim @roof == old @roof and @lumber_cost == old @lumber_cost
 
   // A ceiling gets wetter only if a section over it is open.
   claim every column in 0..@ceilings.size {
@@ -116,7 +135,15 @@ pub fn Job.rain_on(edit self, rain: Rain) -> Runoff {
   }
 
   flow = runoff.pour(@roof, rain)
-  for at, amount in flow.leaked { @ceilings[@roof.sections[at].place.column].water += amount }
+  for at, amount in flow.leaked {
+    invariant every column, ceiling in @ceilings {
+      ceiling.water
+        == (old @ceilings)[column].water + leaked_into(column, @roof.sections, flow.leaked[..at])
+    }
+
+    @ceilings[@roof.sections[at].place.column].water += amount
+  }
+
   @gutter += flow.gutter
   @fallen += rain * @roof.sections.size
   flow

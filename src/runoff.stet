@@ -6,8 +6,31 @@ import ./weather { Rain }
 // and all that runs down onto it.
 pub data Runoff { reached: List<Int>, leaked: List<Int>, gutter: Int }
 
+// What runs off the sections in `reached` to one place: a section, or for none, the gutter.
+spec fn shed_to(target: Int?, roof: Roof, reached: [Int]) -> Int {
+  range_list(0, reached.size).sum(at => {
+    is_shed_there = roof.sections.get(at) is some(section)
+      and section.surface is not :open
+      and section.place.downhill == target
+    if is_shed_there { reached.get(at) else 0 } else { 0 }
+  })
+}
+
+// The path that water takes. A section gets its own rain, and all that's shed onto it. It lets all
+// of that in if it's open, and otherwise sheds it down its drain.
+pub spec fn Runoff.follows_slopes(self, roof: Roof, rain: Int) -> Bool {
+  @reached.size == roof.sections.size
+    and @leaked.size == roof.sections.size
+    and @gutter == shed_to(none, roof, @reached)
+    and every at, section in roof.sections {
+      @reached[at] == rain + shed_to(at, roof, @reached)
+        and @leaked[at] == if section.surface is :open { @reached[at] } else { 0 }
+    }
+}
+
 pub fn pour(roof: Roof, rain: Rain) -> Runoff {
   claim result.reached.size == roof.sections.size and result.leaked.size == roof.sections.size
+  claim result.follows_slopes(roof, rain)
 
   // Every unit reaches a gutter or leaks inside.
   claim result.gutter + result.leaked.sum() == rain * roof.sections.size
@@ -24,6 +47,9 @@ pub fn pour(roof: Roof, rain: Rain) -> Runoff {
   var water = List.filled(roof.sections.size, Int(rain)), reached = List<Int>(), gutter = 0
   for at, section in roof.sections {
     invariant gutter >= 0 and every later in at..water.size { water[later] >= rain }
+    invariant gutter == shed_to(none, roof, reached)
+    invariant every later in at..water.size { water[later] == rain + shed_to(later, roof, reached) }
+    invariant every done in 0..at { reached[done] == rain + shed_to(done, roof, reached) }
 
     amount = water[at]
     reached.push(amount)
