@@ -11,7 +11,14 @@ pub type Turn = Int where 0 <= it < turns_per_week
 // The start of a turn, or the end of the week.
 pub type Time = Int where 0 <= it <= turns_per_week
 
-pub fn is_night(time: Time) -> Bool { time % turns_per_day == hours_per_day }
+// The rules give each day twelve hours and a night.
+pub spec fn is_morning(time: Int) -> Bool { time % 13 == 0 }
+
+pub fn is_night(time: Time) -> Bool {
+  claim result == is_morning(time + 1)
+
+  time % turns_per_day == hours_per_day
+}
 
 pub fn next_morning(turn: Turn) -> Time { (turn / turns_per_day + 1) * turns_per_day }
 

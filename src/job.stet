@@ -77,26 +77,59 @@ fn Job.in_condition(house: House, conditions: [Condition]) -> Job {
 pub fn Job.work(edit self, task: Task, at: Size, now: Time) {
   require at < @roof.sections.size
 
+  claim fails == not (old @roof).allows(task, at, now)
   claim if fails { self == old self }
+  claim if succeeds { @roof.is_after_work(old @roof, task, at) }
+  claim @ceilings == old @ceilings and @lumber_cost == old @lumber_cost
 
   @roof.work(task, at, now)
 }
 
 // A late order comes first thing in the morning.
-pub fn delivery_time(now: Turn) -> Time { min(now + delivery_hours, calendar.next_morning(now)) }
+pub fn delivery_time(now: Turn) -> Time {
+  // It's never here at once, never takes over four turns, and is never later than the next morning.
+  claim now < result <= now + 4
+  claim every time in now + 1..result { not calendar.is_morning(time) }
 
-pub fn can_deliver(now: Turn) -> Bool { calendar.working_hours_left(delivery_time(now)) > 0 }
+  // Nothing but the morning brings it sooner.
+  claim result == now + 4 or calendar.is_morning(result)
+
+  min(now + delivery_hours, calendar.next_morning(now))
+}
+
+pub fn can_deliver(now: Turn) -> Bool {
+  // Nobody pays for lumber that comes after the last working hour has begun.
+  claim result
+    == any time in delivery_time(now)..calendar.turns_per_week { not calendar.is_night(time) }
+
+  calendar.working_hours_left(delivery_time(now)) > 0
+}
+
+// The claims spell out the rules' numbers, so that a slip in a constant can't change them too.
+spec fn lumber_price(sections: Int) -> Int { 60 + 20 * sections }
 
 // What it would cost to order lumber now, or none if there's no call for any.
 pub fn Job.lumber_quote(self) -> Dollars? {
+  claim (result is none) == (@roof.rot_in_sight() == 0)
+  claim if result is some(cost) { cost == lumber_price(@roof.rot_in_sight()) }
+
   count = @roof.sections.count(section => section.needs_lumber())
   if count == 0 { none } else { delivery_fee + count * board_cost }
 }
 
 pub type OrderRefusal = no_rot_in_sight | too_late
 
+// True if this job is `before`, with the rot in sight ordered for at `now`, and paid for.
+pub spec fn Job.is_after_order(self, before: Job, now: Turn) -> Bool {
+  @roof.is_after_order(before.roof, delivery_time(now))
+    and @lumber_cost == before.lumber_cost + lumber_price(before.roof.rot_in_sight())
+    and (@house, @ceilings, @gutter) == (before.house, before.ceilings, before.gutter)
+}
+
 pub fn Job.order_lumber(edit self, now: Turn) {
+  claim succeeds == ((old @roof).rot_in_sight() > 0 and can_deliver(now))
   claim if fails { self == old self }
+  claim if succeeds { @is_after_order(old self, now) }
 
   cost = @lumber_quote() else fail OrderRefusal.no_rot_in_sight
   if not can_deliver(now) { fail OrderRefusal.too_late }

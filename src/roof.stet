@@ -216,8 +216,23 @@ fn Section.under_tarp(self, center: Place) -> Section {
   if is_reached and @surface is :open { Section { ..self, surface: :tarped } } else { self }
 }
 
+// The sections that have been stripped, are rotten and have no lumber coming.
+pub spec fn Roof.rot_in_sight(self) -> Int {
+  @sections.count(section => section.surface is not :worn and section.boards is :rotten)
+}
+
+// True if this roof is `before`, with lumber due for just the rot in sight. Earlier orders stand.
+pub spec fn Roof.is_after_order(self, before: Roof, due: Time) -> Bool {
+  @sections.size == before.sections.size and every at, was in before.sections {
+    is_in_sight = was.surface is not :worn and was.boards is :rotten
+    @sections[at] == if is_in_sight { Section { ..was, boards: :ordered(due) } } else { was }
+  }
+}
+
 // Orders lumber for all the rot that's in sight and has none coming.
 pub fn Roof.order_lumber(edit self, due: Time) {
+  claim @is_after_order(old self, due)
+
   // An order mends nothing by itself.
   claim every at in 0..@sections.size {
     (@sections[at].boards is :sound) == ((old @sections)[at].boards is :sound)

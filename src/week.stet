@@ -50,6 +50,13 @@ pub fn Week.earnings(self) -> Dollars { @settled.sum(done => done.bill().total()
 pub fn Week.order_lumber(edit self) {
   claim @now == old @now and @settled == old @settled
   claim if fails { self == old self }
+  claim if (old @job) is some(before) {
+    succeeds == (before.roof.rot_in_sight() > 0 and job.can_deliver(@now))
+  }
+
+  claim if succeeds and (old @job) is some(before) {
+    @job is some(after) and after.is_after_order(before, @now)
+  }
 
   edit current = @job else panic("the week is over")
   current.order_lumber(@now)
