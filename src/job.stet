@@ -57,8 +57,18 @@ pub fn rot_chance(sags: Bool) -> Percent {
 
 const sag_chance = 30
 
+// No work has been done, nothing has been bought and no rain has fallen.
+pub spec fn Job.is_untouched(self) -> Bool {
+  @roof.is_untouched()
+    and @lumber_cost == 0
+    and @gutter == 0
+    and @ceilings.all(ceiling => ceiling.water == 0)
+}
+
 // All the rot is placed here, before any work is done.
 pub fn Job.new(house: House, seed: Int) -> Job {
+  claim result.house == house and result.is_untouched()
+
   var rng = random.new(seed)
   Job.in_condition(house, house.layout().map(_ => {
     sags = rng.below(100) < sag_chance
@@ -186,14 +196,28 @@ pub data Bill { shingling: Dollars, bonus: Dollars, lumber: Dollars, ceilings: D
 
 pub fn Bill.total(self) -> Dollars { @shingling + @bonus - @lumber - @ceilings }
 
+spec fn Job.shingling_due(self) -> Int {
+  200 * @roof.sections.count(section => section.surface is :shingled)
+}
+
+spec fn Job.bonus_due(self) -> Int {
+  if @roof.sections.all(section => section.surface is :shingled) { @house.bonus } else { 0 }
+}
+
+spec fn Job.ceilings_due(self) -> Int {
+  @ceilings.filter(ceiling => ceiling.water >= 6).sum(ceiling => ceiling.room.ceiling_cost)
+}
+
+// What the rules say that this job pays.
+pub spec fn Job.pay_due(self) -> Int {
+  @shingling_due() + @bonus_due() - @lumber_cost - @ceilings_due()
+}
+
 // The bill, if the job ended now.
 pub fn Job.bill(self) -> Bill {
-  spec sections = @roof.sections
-  claim result.total()
-    == section_pay * sections.count(section => section.surface is :shingled)
-      + (if sections.all(section => section.surface is :shingled) { @house.bonus } else { 0 })
-      - @lumber_cost
-      - @ceilings.filter(each => each.water >= ceiling_limit).sum(each => each.room.ceiling_cost)
+  claim result.total() == @pay_due()
+  claim result.shingling == @shingling_due() and result.bonus == @bonus_due()
+  claim result.lumber == @lumber_cost and result.ceilings == @ceilings_due()
 
   // Nobody pays for a ceiling that's only damp.
   claim if @ceilings.all(ceiling => ceiling.water < ceiling_limit) { result.ceilings == 0 }

@@ -94,6 +94,10 @@ pub fn Roof.new(layout: Layout, conditions: [Condition]) -> Roof {
   }
 }
 
+pub spec fn Roof.is_untouched(self) -> Bool {
+  @sections.all(section => section.surface is :worn and section.boards is not :ordered(_))
+}
+
 // Returns none while worn shingles hide the boards.
 pub fn Section.visible_boards(self) -> Boards? {
   if @surface is :worn { none } else { @boards }
@@ -105,7 +109,11 @@ pub fn Roof.count(self, surface: Surface) -> Size {
   @sections.count(section => section.surface == surface)
 }
 
-pub fn Roof.is_finished(self) -> Bool { @sections.all(section => section.surface is :shingled) }
+pub fn Roof.is_finished(self) -> Bool {
+  claim result == every section in @sections { section.surface is :shingled }
+
+  @sections.all(section => section.surface is :shingled)
+}
 
 // When the rules allow a task.
 pub spec fn Roof.allows(self, task: Task, at: Size, now: Time) -> Bool {

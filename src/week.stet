@@ -24,6 +24,17 @@ pub type Week {
 }
   claim @job is none or @now < turns_per_week
 
+  // The houses are settled in order, so none is paid for twice and none is skipped.
+  claim @settled.size <= houses.all.size
+  claim every at, done in @settled { done.house == houses.all[at] }
+  claim if @job is some(current) {
+    @settled.size < houses.all.size and current.house == houses.all[@settled.size]
+  }
+
+  // No job is settled unfinished before the week is out, and the work never stops early.
+  claim @now == turns_per_week or @settled.all(done => done.roof.is_finished())
+  claim @job is not none or @settled.size == houses.all.size or @now >= turns_per_week - 1
+
   // Nothing that the player does changes the weather.
   claim every method { @weather == (old self).weather }
 
@@ -33,7 +44,12 @@ pub type Week {
       and @settled[..(old self).settled.size] == (old self).settled
   }
 
-pub fn Week.new(seed: u32) -> Week { Week { seed, job: nth_job(seed, 0), weather: Weather(seed) } }
+pub fn Week.new(seed: u32) -> Week {
+  claim result.now == 0 and result.settled.is_empty()
+  claim result.job is some(first) and first.is_untouched()
+
+  Week { seed, job: nth_job(seed, 0), weather: Weather(seed) }
+}
 
 // Each house has its own stream of the seed, so its rot doesn't depend on how the week has gone.
 fn nth_job(seed: u32, index: Size) -> Job? {
@@ -44,7 +60,11 @@ fn nth_job(seed: u32, index: Size) -> Job? {
 
 pub fn Week.odds(self, turn: Turn) -> Odds { @weather.odds(turn) }
 
-pub fn Week.earnings(self) -> Dollars { @settled.sum(done => done.bill().total()) }
+pub fn Week.earnings(self) -> Dollars {
+  claim result == @settled.sum(done => done.pay_due())
+
+  @settled.sum(done => done.bill().total())
+}
 
 // This is a phone call, so it takes no time.
 pub fn Week.order_lumber(edit self) {
@@ -79,6 +99,9 @@ pub fn Week.take_turn(edit self, move: Move) -> Report {
       @settled.size == (old @settled).size + 1 and @settled[@settled.size - 1].fallen == fallen
     }
   }
+
+  // Nothing is carried over from one job to the next.
+  claim if @settled.size > (old @settled).size and @job is some(next) { next.is_untouched() }
 
   edit current = @job else panic("the week is over")
   if move is :work(task, at) {

@@ -51,3 +51,63 @@ test "an unfinished job is settled after Sunday night, with no bonus" {
   while week.job is not none { _ = week.take_turn(:wait) }
   expect week.now == turns_per_week and week.settled.size == 1 and week.earnings() == 200
 }
+
+// A crew that gets through the houses, but strips ahead and leaves sections open on the way.
+pub fn hasty_move(week: Week, edit rng: random.Rng) -> Move {
+  current = week.job else panic("the week is over")
+  if calendar.is_night(week.now) { return :wait }
+  var places = List.filled_by(current.roof.sections.size, at => Size(at))
+  rng.shuffle(edit places)
+  tasks: List<Task> = if rng.below(10) == 0 { [:tarp] } else { [:shingle, :mend, :strip] }
+  for task in tasks {
+    for at in places {
+      if current.roof.refusal(task, at, week.now) is none { return :work(task, at) }
+    }
+  }
+
+  :wait
+}
+
+// Plays a week, and keeps its books by hand from the moves and the leaks, without asking for a
+// bill.
+fn play_keeping_books(seed: u32) -> Week {
+  var week = Week(seed), rng = random.new(seed), books = 0
+  for index, house in houses.all {
+    var water = List.filled(house.rooms.size, 0), left = house.layout().size, pay = 0
+    while week.settled.size == index {
+      current = week.job else return week
+      expect current.house == house and week.earnings() == books
+      rot = current.roof.sections.count(section => section.visible_boards() == some(:rotten))
+      if rot > 0 and week.now <= 85 and rng.below(2) == 0 {
+        week.order_lumber()
+        pay -= 60 + 20 * rot
+      }
+
+      report = week.take_turn(hasty_move(week, edit rng))
+      if report.move is :work(:shingle, _) { (pay, left) = (pay + 200, left - 1) }
+      for at, place in house.layout() { water[place.column] += report.runoff.leaked[at] }
+      expect (week.settled.size > index) == (left == 0 or week.now == 91)
+    }
+
+    if left == 0 { pay += house.bonus }
+    for column, room in house.rooms {
+      if water[column] >= 6 { pay -= room.ceiling_cost }
+    }
+
+    books += pay
+    expect week.settled[index].bill().total() == pay and week.earnings() == books
+  }
+
+  expect week.job is none
+  week
+}
+
+test "the week's pay matches books that are kept by hand" {
+  weeks = List.filled_by(40, seed => play_keeping_books(u32(seed)))
+
+  // Between them, these weeks have every kind of bill.
+  jobs = weeks.flat_map(week => week.settled)
+  expect jobs.any(done => done.bill().lumber > 0) and jobs.any(done => done.bill().total() < 0)
+  expect jobs.any(done => not done.roof.is_finished())
+  expect jobs.any(done => done.house == houses.all[3] and done.roof.is_finished())
+}
