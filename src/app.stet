@@ -35,6 +35,9 @@ pub fn App.shown_job(self) -> read Job? {
 pub fn App.work(edit self, task: Task) { @take_turn(:work(task, @selected)) }
 
 pub fn App.take_turn(edit self, move: Move) {
+  // A move takes one turn, or else it's explained and costs nothing.
+  claim if @notice is none { @week.now == (old @week).now + 1 } else { @week == old @week }
+
   settled_before = @week.settled.size
   @report = @week.take_turn(move) catch e {
     @notice = match e {
@@ -53,6 +56,8 @@ pub fn App.take_turn(edit self, move: Move) {
 }
 
 pub fn App.order_lumber(edit self) {
+  claim @notice == some(:ordered) or @week == old @week
+
   @notice = :ordered
   @week.order_lumber() catch reason { @notice = :not_ordered(reason) }
 }
@@ -77,6 +82,8 @@ fn next_section(unfinished: Roof, now: Time) -> Size {
 
 // Selects the nearest section in that direction, if there's one.
 pub fn App.move_selection(edit self, direction: Direction) {
+  claim @week == old @week
+
   current = @week.job else return
   from = current.roof.sections[@selected].place
   var nearest: Int? = none

@@ -52,8 +52,27 @@ fn front(edit rng: Rng) -> List<Odds> {
 
 pub fn Weather.odds(self, turn: Turn) -> Odds { @spells[turn].odds }
 
+pub spec fn Weather.roll(self, turn: Turn) -> Int { @spells[turn].roll }
+
+// What the odds promise for one roll of a die with a hundred faces.
+pub spec fn outcome(odds: Odds, roll: Int) -> Int {
+  if roll < odds.chance { odds.rain } else { 0 }
+}
+
+// The forecast's rain falls on just as many faces as its chance says.
+pub proof fn the_odds_are_true(odds: Odds) {
+  require odds.rain > 0
+
+  claim range_list(0, 100).count(roll => outcome(odds, roll) == odds.rain) == odds.chance
+
+  prove every faces in 0..=100 {
+    range_list(0, faces).count(roll => outcome(odds, roll) == odds.rain) == min(faces, odds.chance)
+  }
+}
+
 // The rain that really falls. Of the hundred rolls, exactly `chance` are wet.
 pub fn Weather.rain(self, turn: Turn) -> Rain {
+  claim result == outcome(@odds(turn), @roll(turn)) and 0 <= @roll(turn) < 100
   claim result == 0 or result == @odds(turn).rain
   claim if @odds(turn).chance == 0 { result == 0 }
   claim if @odds(turn).chance == 100 { result == @odds(turn).rain }

@@ -82,12 +82,44 @@ pub fn Week.order_lumber(edit self) {
   current.order_lumber(@now)
 }
 
+// The job at this position in the week, whether it's settled or under way.
+spec fn Week.job_at(self, index: Int) -> Job? {
+  if index == @settled.size { @job } else { @settled.get(index) }
+}
+
 pub fn Week.take_turn(edit self, move: Move) -> Report {
   claim if fails { self == old self }
+
+  // A move is refused only if it's work at night, or work that the roof doesn't allow by now.
+  claim if (old @job) is some(before) {
+    succeeds == match move {
+      :wait => true
+      :work(task, at) => not calendar.is_night(old @now) and before.roof.allows(task, at, old @now)
+    }
+  }
+
+  // The work is done first, and the rain then runs over the roof as the work left it.
+  claim if succeeds and (old @job) is some(before) {
+    @job_at((old @settled).size) is some(after)
+      and after.lumber_cost == before.lumber_cost
+      and result.runoff.follows_slopes(after.roof, result.rain)
+      and after.is_after_flow(before, result.runoff)
+      and match move {
+        :wait => after.roof == before.roof
+        :work(task, at) => after.roof.is_after_work(before.roof, task, at)
+      }
+  }
+
+  claim if succeeds { result.turn == old @now and result.move == move }
 
   // Whatever the move, it takes one turn, and meets the rain that was drawn for that turn.
   claim if succeeds {
     @now == old @now + 1 and result.rain == (old @weather).rain(old @now)
+  }
+
+  // The turn's die decides that, by the odds that the screen was given.
+  claim if succeeds {
+    result.rain == weather.outcome((old self).odds(old @now), @weather.roll(old @now))
   }
 
   // That rain falls on the whole roof. A job that's finished is settled at once.
