@@ -1,3 +1,5 @@
+import ./view
+
 test "the forecast shows the odds of each coming turn, to the week's end" (seed: u32, now: Turn) {
   var week = Week(seed), frame = Frame((80, 3))
   for _ in 0..now { _ = week.take_turn(:wait) }
@@ -10,6 +12,33 @@ test "the forecast shows the odds of each coming turn, to the week's end" (seed:
   for ahead, hour in hours {
     expect hour == calendar.hour_name(now + ahead)
     expect chances[ahead] == "{week.odds(now + ahead).chance}%"
+  }
+}
+
+// Reads one column of the forecast as a player would: the hour, the chance and the units of rain.
+fn read_forecast(screen: Str, ahead: Size) -> (Text, Text, Int) {
+  [hour, chance, dots] = screen.lines()[1..4].map(line => {
+    cells = line.pad_end(80).char_list()[1 + 6 * ahead..7 + 6 * ahead]
+    "{cells.map(cell => "{cell}").join("").trim()}"
+  }) else panic("the forecast has three rows")
+
+  (hour, chance, dots.strip_prefix("•x")?.to_int() else dots.count("•"))
+}
+
+test "on every screen, each hour has its own chance and its own amount of rain under it" {
+  for state in view.states_of_week(each(1, 2, 3)) {
+    if state.shown_job() is none { continue }
+    screen = view.screen_of(state)
+    for ahead in 0..13 {
+      turn = Turn.of(state.week.now + ahead) else {
+        expect read_forecast(screen, ahead) == ("", "", 0)
+        continue
+      }
+
+      odds = state.week.odds(turn)
+      amount = if odds.chance == 0 { 0 } else { odds.rain }
+      expect read_forecast(screen, ahead) == (calendar.hour_name(turn), "{odds.chance}%", amount)
+    }
   }
 }
 

@@ -1,13 +1,39 @@
 // A Session runs the view with no terminal.
 import random
+import extra/tui { Frame }
+import ./week { hasty_move }
 
 const left = "\x1b[D"
 
-fn press(edit state: App, keys: Str, size: (Int, Int) = (80, 24)) -> Text {
+pub fn render(edit state: App, keys: Str, size: (Int, Int) = (80, 24)) -> Frame {
   var session = ui.Session.new(size)
   session.send_keys(keys)
-  frame = session.render((edit provider) => with ui.View = edit provider { show(edit state) })
-  frame.text()
+  session.render((edit provider) => with ui.View = edit provider { show(edit state) })
+}
+
+fn press(edit state: App, keys: Str, size: (Int, Int) = (80, 24)) -> Text {
+  render(edit state, keys, size).text()
+}
+
+pub fn screen_of(take state: App) -> Text { press(edit state, "") }
+
+// Each state that a hasty crew sees in one week, with the bills, and last the books.
+pub fn states_of_week(seed: u32) -> List<App> {
+  var state = App(seed), rng = random.new(seed)
+  var states: List<App> = [state]
+  while state.shown_job() is not none {
+    if state.is_showing_bill {
+      state.close_bill()
+    } else if rng.below(4) == 0 {
+      state.order_lumber()
+    } else {
+      state.take_turn(hasty_move(state.week, edit rng))
+    }
+
+    states.push(state)
+  }
+
+  states
 }
 
 test "keys pick a section, strip it and shingle it" {
