@@ -28,7 +28,7 @@ test "water that leaks higher up never reaches the valley" {
 }
 
 // A slow model, which follows each unit of rain from where it lands.
-fn follow_drops(roof: Roof, rain: Rain) -> Runoff {
+pub fn follow_drops(roof: Roof, rain: Rain) -> Runoff {
   zeros = List.filled(roof.sections.size, 0)
   var model = Runoff { reached: zeros, leaked: zeros, gutter: 0 }
   for drop in 0..rain * roof.sections.size {

@@ -1,0 +1,109 @@
+import ./app { App }
+import ./calendar
+import ./roof { Section }
+import ./view
+
+// The words in the panels to the right of the picture, on one line, without their borders.
+fn panel_words(screen: Str) -> Text {
+  var text = ""
+  for line in screen.lines()[4..21] {
+    for cell in line.pad_end(80).char_list()[55..79] {
+      text.push_char(if cell == '─' { ' ' } else { cell })
+    }
+  }
+
+  text.words().list().join(" ")
+}
+
+fn expected_condition(section: Section, now: Int) -> Text {
+  boards: Text = match section.visible_boards() {
+    none if section.sags => return "Old shingles, sagging 70% chance of rot"
+    none => return "Old shingles 15% chance of rot"
+    some(:sound) => "Sound boards"
+    some(:rotten) => "Rot: needs lumber"
+    some(:ordered(due)) if now < due => "Rot: lumber by {calendar.hour_name(due)}"
+    some(:ordered(_)) => "Rot: lumber is here"
+  }
+
+  match section.surface {
+    :open => "Open to the sky {boards}"
+    :tarped => "Under a tarp {boards}"
+    else => "New shingles {boards}"
+  }
+}
+
+// All that the upper panel should say.
+fn expected_panel(game: Week, current: Job, at: Size) -> Text {
+  section = current.roof.sections[at]
+  ceiling = current.ceilings[section.place.column]
+  var text = "Over the {ceiling.room.name.lower_ascii()} {expected_condition(section, game.now)}"
+  if section.surface is :shingled { return text }
+
+  if section.visible_boards() == some(:sound) {
+    is_supported = section.place.downhill.map(
+      below => current.roof.sections[below].surface is :shingled
+    ) else true
+    text.add(if is_supported { " Ready to shingle" } else { " Finish below it first" })
+  }
+
+  odds = game.odds(game.now)
+  if odds.chance == 0 { return text }
+
+  units = runoff.follow_drops(current.roof, odds.rain).reached[at].with_noun("unit", "units")
+  text.add(" {odds.chance}% chance that {units} of rain will reach it this turn.")
+  text
+    + if ceiling.water >= 6 {
+      " Ceiling already lost"
+    } else {
+      " The ceiling can take {5 - ceiling.water}"
+    }
+}
+
+test "the panel tells the truth about each section, all week" {
+  set_time_limit(120s)
+  var panels = List<Text>()
+  for state in view.states_of_week(1) + view.states_of_week(2) {
+    current = state.week.job else continue
+    if state.is_showing_bill { continue }
+    for at in 0..current.roof.sections.size {
+      shown = panel_words(view.screen_of(App { ..state, selected: at })).cut_text(" This job").0
+      expect shown == expected_panel(state.week, current, at)
+      panels.push(shown)
+    }
+  }
+
+  // These weeks have every kind of panel.
+  for part in [
+    "70% chance of rot", "15% chance of rot", "Under a tarp", "needs lumber", "lumber by",
+    "lumber is here", "Ready", "Finish below", "can take 5", "can take 1", "already lost",
+  ] {
+    expect panels.any(panel => panel.contains(part))
+  }
+}
+
+// The number that follows `label` in the panel.
+fn number_after(label: Str, game: Week, current: Job, at: Size) -> Int {
+  var session = ui.Session.new((60, 12))
+  frame =
+    session.render((edit provider) => with ui.View = edit provider { section(game, current, at) })
+  frame.text().cut_text(label).1?.words().first()?.to_int() else panic("there's no {label}")
+}
+
+test "a closed section lets in just what the panel warned of, if it's stripped and the rain comes" {
+  game = Week(1)
+  var current = Job(houses.all[each(0..4)], 1)
+  at = each(0..current.roof.sections.size)
+  warned = number_after("chance that ", game, current, at)
+  current.work(:strip, at, 0)
+  expect current.rain_on(game.odds(0).rain).leaked.sum() == warned and warned > 0
+}
+
+test "a ceiling can take just what the panel says, and not one unit more" {
+  var cottage = Job(houses.all[0], 1)
+  cottage.work(:strip, 0, 0)
+  _ = cottage.rain_on(each(0..6))
+  _ = cottage.rain_on(number_after("can take ", Week(1), cottage, 0))
+  expect cottage.bill().ceilings == 0
+  _ = cottage.rain_on(1)
+  expect cottage.bill().ceilings == 200
+}
