@@ -107,3 +107,39 @@ test "a ceiling can take just what the panel says, and not one unit more" {
   _ = cottage.rain_on(1)
   expect cottage.bill().ceilings == 200
 }
+
+fn expected_money(current: Job, is_settled: Bool) -> Text {
+  sections = current.roof.sections
+  shingled = sections.count(each => each.surface is :shingled)
+  ruined = current.ceilings.filter(ceiling => ceiling.water >= 6).map(ceiling => ceiling.room)
+  damage = ruined.sum(room => room.ceiling_cost)
+  so_far = 200 * shingled - current.lumber_cost - damage
+  shingling = "Shingled {shingled}/{sections.size} {words.money(200 * shingled)}"
+  lumber = "Lumber {words.money(-current.lumber_cost)}"
+  if not is_settled {
+    costs = "{lumber} Ceilings {words.money(-damage)}"
+    return "This job {shingling} {costs} So far {words.money(so_far)} Bonus if done ${current.house.bonus}"
+  }
+
+  (title, bonus) = if shingled == sections.size {
+    ("Job done", current.house.bonus)
+  } else {
+    ("Out of time", 0)
+  }
+
+  rooms = ruined.map(room => "{room.name} {words.money(-room.ceiling_cost)}").join(" ")
+  ceilings: Text = if ruined.is_empty() { "No ceilings ruined" } else { "Ceilings ruined: {rooms}" }
+  "{title} {shingling} Bonus ${bonus} {lumber} {ceilings} Your pay {words.money(so_far + bonus)}"
+}
+
+test "the running total and the bill show each sum, and the header adds up the bills so far" {
+  var earned = 0
+  for state in view.states_of_week(each(1, 2, 3)) {
+    current = state.shown_job() else continue
+    screen = view.screen_of(state)
+    expect panel_words(screen).ends_with(expected_money(current, state.is_showing_bill))
+
+    if state.is_showing_bill { earned += current.bill().total() }
+    expect screen.lines()[0].trim().ends_with("Earned {words.money(earned)}")
+  }
+}

@@ -21,3 +21,26 @@ test "the warning at dusk gives tonight's chance and the open sections, and no o
 
   expect telling_dusks > 0
 }
+
+test "an order costs what was quoted, and its lumber can be used from the hour that was promised" {
+  var orders = 0
+  for state in view.states_of_week(each(1, 2, 3)) {
+    before = state.week.job else continue
+    quote =
+      view.screen_of(state).cut_text("order lumber for $").1?.cut('.').0.to_int() else continue
+    at = before.roof.sections.find_where(section => section.needs_lumber())
+      else panic("there's no rot")
+
+    var ordered = copy state
+    promise = view.render(edit ordered, "o").text()
+    after = ordered.week.job else panic("an order takes no time")
+    expect after.bill().total() == before.bill().total() - quote
+
+    var due = state.week.now
+    while after.roof.refusal(:mend, at, due) is not none { due += 1 }
+    expect promise.contains("The yard will have it here by {calendar.hour_name(due)}.")
+    orders += 1
+  }
+
+  expect orders > 0
+}

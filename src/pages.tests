@@ -1,0 +1,24 @@
+import ./app
+import ./view
+import ./words
+
+test "the books list each house's bill, and the week's pay is their sum" {
+  last = view.states_of_week(u32(each(1..9))).pop() else panic("a week has states")
+  books = view.screen_of(last).replace("│", "").words().list().join(" ")
+  var sum = 0
+  for index, house in houses.all {
+    pay = last.week.settled.get(index)?.bill().total() else 0
+    expect books.contains("{house.name} {words.money(pay)} ")
+    sum += pay
+  }
+
+  expect books.contains("The week's pay {words.money(sum)} ")
+}
+
+test "the rules give the game's real numbers" {
+  var state = app.App(1)
+  rules = view.render(edit state, "?").text()
+  for part in ["takes 4 hours: $60, plus $20 a section", "6 units ruin", "pays $200 a section"] {
+    expect rules.contains(part)
+  }
+}
