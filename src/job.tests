@@ -64,3 +64,7 @@ test "rot is as common as the screen says" {
 
   expect (100 * rotten - rot_chance(sags) * seen).abs() <= 2 * seen
 }
+
+pub fn hide_rot(edit job: Job, except: Size?, has_rot: [Bool]) {
+  roof.hide_rot(edit job.roof, except, has_rot)
+}

@@ -100,6 +100,9 @@ pub spec fn Roof.is_untouched(self) -> Bool {
 
 // Returns none while worn shingles hide the boards.
 pub fn Section.visible_boards(self) -> Boards? {
+  claim (result is none) == (@surface is :worn)
+  claim if result is some(seen) { seen == @boards }
+
   if @surface is :worn { none } else { @boards }
 }
 
@@ -160,6 +163,21 @@ fn Roof.is_supported(self, at: Size) -> Bool {
 
   below = @sections[at].place.downhill else return true
   @sections[below].surface is :shingled
+}
+
+// Two roofs that differ only under their worn shingles give the same answers about each section.
+pub proof fn hidden_rot_stays_hidden(one: Roof, other: Roof, task: Task, at: Size, now: Time) {
+  require at < one.sections.size and other.sections.size == one.sections.size
+  require every index, section in one.sections {
+    twin = other.sections[index]
+    twin
+      == if section.surface is :worn { Section { ..section, boards: twin.boards } } else { section }
+  }
+
+  claim one.sections[at].visible_boards() == other.sections[at].visible_boards()
+  claim one.sections[at].needs_lumber() == other.sections[at].needs_lumber()
+  claim one.refusal(task, at, now) == other.refusal(task, at, now)
+  claim one.rot_in_sight() == other.rot_in_sight()
 }
 
 // True if this roof is `before`, with that one task done and nothing else changed.

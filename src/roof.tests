@@ -66,3 +66,13 @@ test "mending takes the tarp off that section alone" {
   roof.work(:mend, 4, 1)
   expect roof.sections[4].surface is :open and roof.sections[5].surface is :tarped
 }
+
+// Puts rot under just the worn sections that `has_rot` picks. The section at `except` is left
+// alone.
+pub fn hide_rot(edit roof: Roof, except: Size?, has_rot: [Bool]) {
+  for at in 0..roof.sections.size {
+    if roof.sections[at].surface is :worn and except != some(at) {
+      roof.sections[at].boards = if has_rot[at] { :rotten } else { :sound }
+    }
+  }
+}

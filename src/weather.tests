@@ -39,3 +39,12 @@ test "a night brings three hours' rain" (seed: u32, turn: Turn) {
   rain = Weather(seed).odds(turn).rain
   expect if calendar.is_night(turn) { rain is 3 | 6 | 9 } else { rain is 1..=3 }
 }
+
+// Sets the dice so that just the turns that `is_wet` picks get rain, as far as their odds allow.
+pub fn load_dice(edit weather: Weather, except: Int?, is_wet: [Bool]) {
+  for turn in 0..turns_per_week {
+    if except != some(turn) {
+      weather.spells[turn].roll = if is_wet[turn] { 0 } else { 99 }
+    }
+  }
+}

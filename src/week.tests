@@ -111,3 +111,14 @@ test "the week's pay matches books that are kept by hand" {
   expect jobs.any(done => not done.roof.is_finished())
   expect jobs.any(done => done.house == houses.all[3] and done.roof.is_finished())
 }
+
+// This week as the player knows it, with other rot under the worn shingles and other rain to come.
+// It has another seed too, since the screen could work both out from that. If the player is about
+// to work on `at`, that section's rot and this turn's rain stay as they are.
+pub fn with_secrets(take week: Week, has_rot: [Bool], is_wet: [Bool], at: Size?) -> Week {
+  week.seed +%= 1
+  if edit week.job is some(current) { job.hide_rot(edit current, at, has_rot) }
+  for edit done in week.settled { job.hide_rot(edit done, none, has_rot) }
+  weather.load_dice(edit week.weather, if at is none { none } else { week.now }, is_wet)
+  week
+}

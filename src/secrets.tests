@@ -1,0 +1,56 @@
+// The screen mustn't give away the rot that's still hidden, or the rain that's still to fall. So
+// these tests draw weeks that differ only in those, and compare each cell and its color.
+import random
+import extra/term_ui as ui
+import extra/tui { Run }
+import ./app { App }
+import ./calendar { turns_per_week }
+import ./view
+import ./week
+
+// The best week, the worst, and a mixed one.
+fn twins(state: App, at: Size?) -> List<App> {
+  var rng = random.new(state.week.now)
+  [0, 100, 50].map(percent => {
+    has_rot = List.filled_by(turns_per_week, _ => rng.below(100) < percent)
+    is_wet = List.filled_by(turns_per_week, _ => rng.below(100) < percent)
+    App { ..state, week: week.with_secrets(state.week, has_rot, is_wet, at) }
+  })
+}
+
+// The screen after those keys, and again once the clouds have moved and the terminal has grown.
+fn frames(take state: App, keys: Str) -> List<List<Run>> {
+  var session = ui.Session.new((80, 24))
+  session.send_keys(keys)
+  first = session.render((edit provider) => with ui.View = edit provider { view.show(edit state) })
+  session.advance(1350ms)
+  session.resize((100, 30))
+  later = session.render((edit provider) => with ui.View = edit provider { view.show(edit state) })
+  first.runs() + later.runs()
+}
+
+test "each section looks the same whatever rot is hidden, and whatever rain is to come" {
+  set_time_limit(120s)
+  for step, seen in view.states_of_week(each(1, 2, 3)) {
+    current = seen.shown_job() else continue
+    state = App { ..seen, selected: step % current.roof.sections.size }
+    real = frames(state, "")
+    for twin in twins(state, none) { expect twin.week != state.week and frames(twin, "") == real }
+  }
+}
+
+test "a key that takes no time gives nothing away, and a move only its own section and turn" {
+  set_time_limit(120s)
+  keys = each("s", "m", "n", "t", "w", "o", "\x1b[A")
+  for step, seen in view.states_of_week(1) {
+    current = seen.week.job else continue
+    if seen.is_showing_bill { continue }
+    state = App { ..seen, selected: step % current.roof.sections.size }
+
+    var after = copy state
+    _ = view.render(edit after, keys)
+    real = frames(state, keys)
+    revealed = if after.week.now > state.week.now { some(state.selected) } else { none }
+    for twin in twins(state, revealed) { expect frames(twin, keys) == real }
+  }
+}
