@@ -48,3 +48,24 @@ pub fn load_dice(edit weather: Weather, except: Int?, is_wet: [Bool]) {
     }
   }
 }
+
+// True if `hits` is within five standard deviations of what that chance gives. Fair dice miss that
+// less than once in a million, which leaves room for the thousands of counts that the tests make.
+pub fn is_likely(hits: Int, tries: Int, chance: Percent) -> Bool {
+  (100 * hits - chance * tries).pow(2) <= 25 * tries * chance * (100 - chance)
+}
+
+test "each turn has a fair die of its own, which no other turn gives away" {
+  set_time_limit(120s)
+  weeks = List.filled_by(1000, seed => Weather(seed).spells.map(spell => spell.roll))
+  for turn in 0..turns_per_week {
+    for chance in [5, 25, 50, 75, 95] {
+      expect is_likely(weeks.count(rolls => rolls[turn] < chance), weeks.size, chance)
+    }
+
+    for earlier in 0..turn {
+      alike = weeks.count(rolls => (rolls[turn] < 50) == (rolls[earlier] < 50))
+      expect is_likely(alike, weeks.size, 50)
+    }
+  }
+}

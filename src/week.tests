@@ -122,3 +122,37 @@ pub fn with_secrets(take week: Week, has_rot: [Bool], is_wet: [Bool], at: Size?)
   weather.load_dice(edit week.weather, if at is none { none } else { week.now }, is_wet)
   week
 }
+
+// Strips a copy of each house to find out what the week has hidden there.
+fn survey(seed: u32) -> List<roof.Condition> {
+  var found = List<roof.Condition>()
+  for index in 0..houses.all.size {
+    var current = nth_job(seed, index) else panic("there's a job for each house")
+    for at in 0..current.roof.sections.size {
+      sags = current.roof.sections[at].sags
+      current.work(:strip, at, 0)
+      found.push(roof.Condition { sags, has_rot: current.roof.sections[at].needs_lumber() })
+    }
+  }
+
+  found
+}
+
+test "on each section of each house, rot is 70% likely under a sag and 15% otherwise" {
+  set_time_limit(120s)
+  weeks = List.filled_by(3000, seed => survey(u32(seed)))
+  for at in 0..weeks[0].size {
+    for (sags, chance) in [(true, 70), (false, 15)] {
+      alike = weeks.filter(found => found[at].sags == sags)
+      expect alike.size > 500
+      expect weather.is_likely(alike.count(found => found[at].has_rot), alike.size, chance)
+
+      // Nor does the rot on any other section, in this house or another, change those odds.
+      for other in 0..at {
+        tipped = alike.count(found => found[other].has_rot)
+        both = alike.count(found => found[other].has_rot and found[at].has_rot)
+        expect weather.is_likely(both, tipped, chance)
+      }
+    }
+  }
+}
