@@ -1,4 +1,5 @@
 import ./houses
+import ./view
 import ./weather { Rain }
 
 fn picture(take current: Job, rain: Rain) -> Frame {
@@ -29,4 +30,66 @@ test "a damp ceiling shows how much more it can take" {
   var cottage = Job(houses.all[0], 1)
   cottage.work(:strip, 2, 0)
   expect picture(cottage, 2).text().contains("●●●●○○")
+}
+
+// The text in a box that's as wide as a section, on one row of the screen.
+fn cell_text(screen: Str, left: Int, row: Int) -> Text {
+  screen.lines()[row].pad_end(80).char_list()[left..left + 10].map(cell => "{cell}").join("")
+}
+
+// The word or two in the middle of a section.
+fn expected_label(section: Section, now: Int) -> Text? {
+  match section.visible_boards() {
+    _ if section.surface is :shingled => none
+    none => if section.sags { "sags" } else { none }
+    some(:sound) => "bare"
+    some(:rotten) => "ROT"
+    some(:ordered(due)) if due <= now => "mend"
+    some(:ordered(due)) =>
+      "rot {List.filled_by(due - now, ahead => now + ahead).count(turn => turn % 13 != 12)}h"
+  }
+}
+
+test "the picture shows each section's state, its drain and its water, and each room's" {
+  for state in view.states_of_week(each(1, 2, 3)) {
+    current = state.shown_job() else continue
+    screen = view.screen_of(state)
+    plan = current.house.plan
+    (left, top) = ((54 - 10 * plan[0].size) / 2, 16 - 3 * plan.size)
+    for at, section in current.roof.sections {
+      (column, row) = (left + 10 * section.place.column, top + 3 * section.place.row)
+      middle = cell_text(screen, column, row + 1)
+      expect match expected_label(section, state.week.now) {
+        some(label) => middle.contains(" {label} ")
+        none => not middle.bytes.any(byte => byte.is_letter())
+      }
+
+      mark = plan[section.place.row][section.place.column]
+      arrow = if mark == '/' { "↙" } else if mark == '\\' { "↘" } else { "↓" }
+      reached = state.report.map(report => report.runoff.reached[at]) else 0
+      drain: Text = if reached == 0 {
+        arrow
+      } else if section.surface is :open {
+        " {reached} in "
+      } else {
+        " {arrow}{reached} "
+      }
+
+      expect cell_text(screen, column, row + 2).contains(drain)
+    }
+
+    for column, ceiling in current.ceilings {
+      [gauge, name, cost] = [17, 18, 19].map(row => cell_text(screen, left + 10 * column, row))
+        else panic("a room has three rows")
+      expect gauge.contains("RUINED") == (ceiling.water >= 6)
+      expect ceiling.water >= 6
+        or (gauge.count("●"), gauge.count("○")) == (ceiling.water, 6 - ceiling.water)
+      expect name.contains(ceiling.room.name)
+        and cost.contains("${ceiling.room.ceiling_cost.with_commas()}")
+    }
+
+    expect screen.contains(
+      "{current.fallen} = {current.gutter} gutter + {current.fallen - current.gutter} inside"
+    )
+  }
 }

@@ -110,3 +110,29 @@ test "random keys play to the end of the week, and nothing on the way is cut off
     expect not press(edit state, keys[rng.below(keys.size)]).contains("…")
   }
 }
+
+test "each key makes its own move on the selected section, and a refused one costs nothing" {
+  set_time_limit(120s)
+  key = each("s", "m", "n", "t", "w", "o", "x", left)
+  for step, seen in states_of_week(1) {
+    current = seen.shown_job() else continue
+    at = step % current.roof.sections.size
+    var state = App { ..seen, selected: at }, expected = copy seen.week
+    if not seen.is_showing_bill {
+      match key {
+        "s" => _ = expected.take_turn(:work(:strip, at))
+        "m" => _ = expected.take_turn(:work(:mend, at))
+        "n" => _ = expected.take_turn(:work(:shingle, at))
+        "t" => _ = expected.take_turn(:work(:tarp, at))
+        "w" => _ = expected.take_turn(:wait)
+        "o" => expected.order_lumber()
+        else => {}
+      } catch _ {
+        expected = copy seen.week
+      }
+    }
+
+    _ = press(edit state, key)
+    expect state.week == expected
+  }
+}

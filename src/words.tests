@@ -44,3 +44,14 @@ test "an order costs what was quoted, and its lumber can be used from the hour t
 
   expect orders > 0
 }
+
+test "the story of each turn says whether it rained, and how much came in" {
+  for state in view.states_of_week(each(1, 2, 3)) {
+    report = state.report else continue
+    leaked = report.runoff.leaked.sum()
+    story = view.screen_of(state).lines()[21]
+    expect story.contains("It stays dry.") == (report.rain == 0)
+    expect story.contains("the gutters take it all") == (report.rain > 0 and leaked == 0)
+    expect story.contains("Rain! {leaked} unit") == (leaked > 0)
+  }
+}
