@@ -1,3 +1,4 @@
+import extra/tui { Frame }
 import ./app { App }
 import ./calendar
 import ./roof { Section }
@@ -81,12 +82,15 @@ test "the panel tells the truth about each section, all week" {
   }
 }
 
+fn panel_alone(game: Week, current: Job, at: Size) -> Frame {
+  var session = ui.Session.new((60, 12))
+  session.render((edit provider) => with ui.View = edit provider { section(game, current, at) })
+}
+
 // The number that follows `label` in the panel.
 fn number_after(label: Str, game: Week, current: Job, at: Size) -> Int {
-  var session = ui.Session.new((60, 12))
-  frame =
-    session.render((edit provider) => with ui.View = edit provider { section(game, current, at) })
-  frame.text().cut_text(label).1?.words().first()?.to_int() else panic("there's no {label}")
+  text = panel_alone(game, current, at).text()
+  text.cut_text(label).1?.words().first()?.to_int() else panic("there's no {label}")
 }
 
 test "a closed section lets in just what the panel warned of, if it's stripped and the rain comes" {
@@ -106,6 +110,19 @@ test "a ceiling can take just what the panel says, and not one unit more" {
   expect cottage.bill().ceilings == 0
   _ = cottage.rain_on(1)
   expect cottage.bill().ceilings == 200
+}
+
+test "the ceiling's line turns red only if this turn's rain would ruin it, or yellow under a tarp" {
+  (water, is_tarped) = (each(0..6), each(false, true))
+  var cottage = Job(houses.all[0], 1)
+  cottage.work(:strip, 0, 0)
+  _ = cottage.rain_on(water)
+  if is_tarped { cottage.work(:tarp, 0, 0) }
+
+  // One unit may fall in the first hour of this week.
+  runs = panel_alone(Week(1), cottage, 0).runs().flat_map(line => line)
+  line = runs.first_where(run => run.text.contains("can take")) else panic("there's no such line")
+  expect line.style.color == if water < 5 { :usual } else if is_tarped { :yellow } else { :red }
 }
 
 fn expected_money(current: Job, is_settled: Bool) -> Text {

@@ -64,6 +64,14 @@ test "the picture shows each section's state, its drain and its water, and each 
         none => not middle.bytes.any(byte => byte.is_letter())
       }
 
+      // Only the texture tells an open section from one that's under a tarp.
+      if state.is_showing_bill or at != state.selected {
+        texture = cell_text(screen, column, row)
+        is_boards = ["═", "▒", "░"].any(grain => texture.contains(grain))  // Trickles hide some.
+        expect is_boards == (section.surface is :open)
+        expect texture.contains("\u{2572}") == (section.surface is :tarped)
+      }
+
       mark = plan[section.place.row][section.place.column]
       arrow = if mark == '/' { "↙" } else if mark == '\\' { "↘" } else { "↓" }
       reached = state.report.map(report => report.runoff.reached[at]) else 0

@@ -50,3 +50,14 @@ test "rain is drawn only when some has fallen" {
   Sky(Week(1), rain, 0).draw(edit frame)
   expect frame.text().contains("/") == (rain > 0)
 }
+
+test "each chance in the forecast has its own shade" (seed: u32) {
+  var frame = Frame((80, 3))
+  draw_forecast(edit frame, Week(seed))
+  for run in frame.runs()[1] {
+    for word in run.text.words() {
+      expect run.style
+        == odds_style(word.trim_suffix("%").to_int() else panic("{word} isn't a chance"))
+    }
+  }
+}

@@ -136,3 +136,9 @@ test "each key makes its own move on the selected section, and a refused one cos
     expect state.week == expected
   }
 }
+
+test "rot that was just found is still called rot after its lumber is ordered" {
+  var state = App(1)
+  expect press(edit state, "{left}s").contains("Jo strips it: rot!")
+  expect press(edit state, "o").contains("Jo strips it: rot!")
+}

@@ -39,8 +39,12 @@ fn notice_line(notice: Notice, now: Time) -> Run {
 fn deed(move: Move, current: Job) -> Str {
   match move {
     :wait => "The crew waits."
-    :work(:strip, at) if current.roof.sections[at].needs_lumber() => "Jo strips it: rot!"
-    :work(:strip, _) => "Jo strips it: sound."
+    // This line stays up through an order, so rot with lumber coming has to count as rot.
+    :work(:strip, at) => if current.roof.sections[at].visible_boards() == some(:sound) {
+      "Jo strips it: sound."
+    } else {
+      "Jo strips it: rot!"
+    }
     :work(:mend, _) => "Dad fits new boards."
     :work(:shingle, _) => "Mom nails it down."
     :work(:tarp, _) => "You lash the tarp."

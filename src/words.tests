@@ -45,7 +45,7 @@ test "an order costs what was quoted, and its lumber can be used from the hour t
   expect orders > 0
 }
 
-test "the story of each turn says whether it rained, and how much came in" {
+test "the story of each turn says what was found, whether it rained and how much came in" {
   for state in view.states_of_week(each(1, 2, 3)) {
     report = state.report else continue
     leaked = report.runoff.leaked.sum()
@@ -53,5 +53,9 @@ test "the story of each turn says whether it rained, and how much came in" {
     expect story.contains("It stays dry.") == (report.rain == 0)
     expect story.contains("the gutters take it all") == (report.rain > 0 and leaked == 0)
     expect story.contains("Rain! {leaked} unit") == (leaked > 0)
+    if report.move is :work(:strip, at) and state.shown_job() is some(current) {
+      is_sound = current.roof.sections[at].visible_boards() == some(:sound)
+      expect story.contains("it: sound.") == is_sound and story.contains("it: rot!") == not is_sound
+    }
   }
 }
