@@ -14,8 +14,10 @@
 3. Every unit of rain reaches a gutter or leaks inside.
 4. Rain gets in only where I've left the roof open, with no tarp on it.
 5. The weather is drawn from the odds that I'm shown, and never reacts to my choices.
-6. Each job pays me once, for what I shingled, less my lumber and the ceilings that I ruined.
+6. Each job pays me once, for what I shingled, less my lumber and the ceilings that I ruined. The
+   week's pay is the sum of those bills.
 7. A move that's refused costs me nothing.
+8. What the screen tells me is true, and it never gives away hidden rot or the rain that's to come.
 
 ## Other rules
 - The week is seven days of twelve hours, from 7am. Each night is one turn, in which nobody works,
