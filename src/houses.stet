@@ -121,10 +121,6 @@ fn House.cells(self) -> List<(Int, Int)> {
 
   var cells = List<(Int, Int)>()
   for row, line in @plan {
-    invariant every r: Int {
-      every c: Int { cells.has((r, c)) == (r < row and @mark(r, c) != '.') }
-    }
-
     invariant every at in 0..cells.size {
       every other in 0..at { cells[other] != cells[at] }
     }
@@ -134,10 +130,6 @@ fn House.cells(self) -> List<(Int, Int)> {
         every c: Int {
           cells.has((r, c)) == ((r < row or (r == row and c < column)) and @mark(r, c) != '.')
         }
-      }
-
-      invariant every at in 0..cells.size {
-        every other in 0..at { cells[other] != cells[at] }
       }
 
       if mark != '.' { cells.push((row, column)) }
