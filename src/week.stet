@@ -38,6 +38,11 @@ pub type Week {
   // Nothing that the player does changes the weather.
   claim every method { @weather == (old self).weather }
 
+  // The forecast is never revised, so a turn is played by the odds that were given out ahead of it.
+  claim every method {
+    every turn: Turn { @odds(turn) == (old self).odds(turn) }
+  }
+
   // A bill that has been settled stays as it was.
   claim every method {
     (old self).settled.size <= @settled.size
