@@ -1,4 +1,4 @@
-import extra/tui { Frame }
+import extra/tui { Color, Frame }
 import ./app { App }
 import ./calendar
 import ./roof { Section }
@@ -123,6 +123,22 @@ test "the ceiling's line turns red only if this turn's rain would ruin it, or ye
   runs = panel_alone(Week(1), cottage, 0).runs().flat_map(line => line)
   line = runs.first_where(run => run.text.contains("can take")) else panic("there's no such line")
   expect line.style.color == if water < 5 { :usual } else if is_tarped { :yellow } else { :red }
+}
+
+// The color of the last words in the panel, which are about the ceiling.
+fn warning_color(game: Week, current: Job, at: Size) -> Color {
+  runs = panel_alone(game, current, at).runs().flat_map(line => line)
+  runs.last_where(run => run.text.bytes.any(byte => byte.is_letter()))?.style.color
+    else panic("the panel is empty")
+}
+
+test "two small leaks that would ruin a ceiling together turn its line red" {
+  var cottage = Job(houses.all[0], 1)
+  for at in [0, 2] { cottage.work(:strip, at, 0) }
+  _ = cottage.rain_on(2)
+  expect warning_color(Week(1), cottage, each(0, 2)) == :red
+  _ = cottage.rain_on(Week(1).odds(0).rain)
+  expect cottage.ceilings[0].water == 6
 }
 
 fn expected_money(current: Job, is_settled: Bool) -> Text {
