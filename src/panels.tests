@@ -33,6 +33,17 @@ fn expected_condition(section: Section, now: Int) -> Text {
   }
 }
 
+// What this rain would put in the room under a section, by every leak, if that section were open.
+fn drops_in_room(current: Job, at: Size, rain: Int) -> Int {
+  sections = current.roof.sections
+  var total = 0
+  for other, amount in runoff.follow_drops(roof.with_opening(current.roof, at), rain).leaked {
+    if sections[other].place.column == sections[at].place.column { total += amount }
+  }
+
+  total
+}
+
 // All that the upper panel should say.
 fn expected_panel(game: Week, current: Job, at: Size) -> Text {
   section = current.roof.sections[at]
@@ -50,11 +61,15 @@ fn expected_panel(game: Week, current: Job, at: Size) -> Text {
   odds = game.odds(game.now)
   if odds.chance == 0 { return text }
 
-  units = runoff.follow_drops(current.roof, odds.rain).reached[at].with_noun("unit", "units")
+  reached = runoff.follow_drops(current.roof, odds.rain).reached[at]
+  in_room = drops_in_room(current, at, odds.rain)
+  units = reached.with_noun("unit", "units")
   text.add(" {odds.chance}% chance that {units} of rain will reach it this turn.")
   text
     + if ceiling.water >= 6 {
       " Ceiling already lost"
+    } else if in_room != reached {
+      " Room gets {in_room}, holds {5 - ceiling.water}"
     } else {
       " The ceiling can take {5 - ceiling.water}"
     }
@@ -139,6 +154,22 @@ test "two small leaks that would ruin a ceiling together turn its line red" {
   expect warning_color(Week(1), cottage, each(0, 2)) == :red
   _ = cottage.rain_on(Week(1).odds(0).rain)
   expect cottage.ceilings[0].water == 6
+}
+
+test "on any roof, the panel warns just when this turn would ruin the ceiling with the section open" {
+  set_time_limit(120s)
+  for state in view.states_of_week(u32(each(0..8))) {
+    current = state.week.job else continue
+    odds = state.week.odds(state.week.now)
+    for at, section in current.roof.sections {
+      water = current.ceilings[section.place.column].water
+      if section.surface is :shingled or odds.chance == 0 { continue }
+
+      is_at_risk = water < 6 <= water + drops_in_room(current, at, odds.rain)
+      alarm: Color = if section.surface is :open { :red } else { :yellow }
+      expect warning_color(state.week, current, at) == if is_at_risk { alarm } else { :usual }
+    }
+  }
 }
 
 fn expected_money(current: Job, is_settled: Bool) -> Text {

@@ -76,3 +76,9 @@ pub fn hide_rot(edit roof: Roof, except: Size?, has_rot: [Bool]) {
     }
   }
 }
+
+// This roof with the old shingles or the tarp off one section.
+pub fn with_opening(take roof: Roof, at: Size) -> Roof {
+  roof.sections[at].surface = :open
+  roof
+}
