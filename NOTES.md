@@ -33,6 +33,8 @@
 - Old shingles, tarps and new shingles all shed every drop. Tarps cost only their hour, and mending
   or shingling a section takes the tarp off that section alone.
 - A leak goes into the room under the section's column. Ceilings don't dry.
+- The section's panel warns when this turn's rain would ruin the ceiling with that section open,
+  counting every leak into the room. Where other leaks add to it, it gives the room's total.
 - The section that comes up is the lowest that can be shingled, or else mended, or else stripped.
   One that was just stripped or mended stays up.
 - Nothing is saved, so quitting a week that's under way asks first.

@@ -4,7 +4,8 @@ import extra/tui { Style }
 import ./houses { Dollars }
 import ./job { Job, ceiling_limit }
 import ./palette
-import ./runoff
+import ./roof { Section }
+import ./runoff { Runoff }
 import ./week { Week }
 import ./words
 
@@ -12,7 +13,9 @@ pub fn section(game: Week, current: Job, at: Size) {
   selected = current.roof.sections[at]
   ceiling = current.ceilings[selected.place.column]
   odds = game.odds(game.now)
-  threat = runoff.pour(current.roof, odds.rain).reached[at]
+  flow = runoff.pour(current.roof, odds.rain)
+  threat = flow.reached[at]
+  in_room = room_intake(current.roof.sections, flow, at)
   ui.panel("Over the {ceiling.room.name.lower_ascii()}", height: :fill, padding: (1, 0), () => {
     (surface, boards) = words.condition(selected, game.now)
     ui.label(surface, style: palette.strong)
@@ -32,10 +35,29 @@ pub fn section(game: Week, current: Job, at: Size) {
     spare = ceiling_limit - 1 - ceiling.water
     warning = if selected.surface is :open { palette.danger } else { palette.caution }
     ui.label(
-      "The ceiling can take {spare}",
-      style: if threat > spare { warning } else { palette.plain },
+      if in_room > threat {
+        "Room gets {in_room}, holds {spare}"
+      } else {
+        "The ceiling can take {spare}"
+      },
+      style: if in_room > spare { warning } else { palette.plain },
     )
   })
+}
+
+// What the room under a section would take by all its leaks, if that section were open.
+fn room_intake(sections: [Section], flow: Runoff, at: Size) -> Int {
+  room = sections[at].place.column
+  var leaks = 0
+  for other, section in sections {
+    if section.place.column == room { leaks += flow.leaked[other] }
+  }
+
+  // Water that already leaks into this room, here or farther down, mustn't count twice.
+  var last = at
+  while sections[last].surface is not :open { last = sections[last].place.downhill else break }
+  is_counted = sections[last].surface is :open and sections[last].place.column == room
+  if is_counted { leaks } else { leaks + flow.reached[at] }
 }
 
 pub fn amount_row(title: Str, amount: Dollars, style: Style = palette.plain) {
