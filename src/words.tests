@@ -59,3 +59,10 @@ test "the story of each turn says what was found, whether it rained and how much
     }
   }
 }
+
+test "a job that starts in the last hour of light opens with the warning" {
+  arrival = view.states_of_week(4)
+      .first_where(state => state.week.now == 37 and state.report is none)
+    else panic("a job starts on Wednesday at 6pm")
+  expect view.screen_of(arrival).contains("Last hour of light")
+}
