@@ -2,9 +2,9 @@ import ./view
 
 test "the warning at dusk gives tonight's chance and the open sections, and no other hour has it" {
   var telling_dusks = 0
-  for state in view.states_of_week(each(1, 2, 3)) {
+  for state in view.states_of_week(u32(each(0..12))) {
     current = state.week.job else continue
-    if state.is_showing_bill or state.report is none or state.notice is not none { continue }
+    if state.is_showing_bill or state.notice is not none { continue }
 
     now = state.week.now
     screen = view.screen_of(state)
