@@ -35,6 +35,8 @@
 - A leak goes into the room under the section's column. Ceilings don't dry.
 - The section's panel warns when this turn's rain would ruin the ceiling with that section open,
   counting every leak into the room. Where other leaks add to it, it gives the room's total.
+- Each day's last hour opens with a warning of the night, in place of a new house's story or a
+  quote for lumber. The answer to an order or a refused key covers it until the next arrow.
 - The section that comes up is the lowest that can be shingled, or else mended, or else stripped.
   One that was just stripped or mended stays up.
 - Nothing is saved, so quitting a week that's under way asks first.

@@ -92,6 +92,8 @@ fn report_line(report: Report, current: Job) -> Run {
   }
 }
 
+fn is_dusk(now: Time) -> Bool { calendar.is_night(now + 1) }
+
 // The most pressing thing that the player may have overlooked.
 fn advice(game: Week, current: Job) -> Run {
   if calendar.is_night(game.now) {
@@ -99,7 +101,7 @@ fn advice(game: Week, current: Job) -> Run {
   }
 
   open = current.roof.count(:open)
-  text: Text = if calendar.is_night(game.now + 1) {
+  text: Text = if is_dusk(game.now) {
     chance = game.odds(game.now + 1).chance
     "Last hour of light, with {open.with_noun("section", "sections")} open and a {chance}% chance of rain tonight."
   } else if current.lumber_quote() is some(cost) and job.can_deliver(game.now) {
@@ -122,7 +124,7 @@ pub fn narration(state: App, current: Job) -> List<Run> {
 
   if state.notice is some(notice) { return [headline, notice_line(notice, game.now)] }
   if state.is_showing_bill { return [headline] }
-  if state.report is none {
+  if state.report is none and not is_dusk(game.now) {
     return current.house.story.lines().map(line => Run { text: line })
   }
 
