@@ -66,3 +66,9 @@ test "a job that starts in the last hour of light opens with the warning" {
     else panic("a job starts on Wednesday at 6pm")
   expect view.screen_of(arrival).contains("Last hour of light")
 }
+
+test "the warning at dusk doesn't say a 85%" {
+  var state = App(1)
+  warning = view.render(edit state, "w".repeat(11)).text().lines()[22]
+  expect warning.contains("85%") and not warning.contains(" a 85%")
+}
