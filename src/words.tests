@@ -72,3 +72,13 @@ test "the warning at dusk doesn't say a 85%" {
   warning = view.render(edit state, "w".repeat(11)).text().lines()[22]
   expect warning.contains("85%") and not warning.contains(" a 85%")
 }
+
+test "no sentence puts an article before a number, where it could be the wrong one" {
+  for state in view.states_of_week(each(1, 2, 3)) {
+    screen = view.screen_of(state).lower_ascii()
+    said = screen.words().list()
+    for at in 1..said.size {
+      expect not (said[at - 1] is "a" | "an" and said[at][0].is_digit())
+    }
+  }
+}
