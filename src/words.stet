@@ -103,7 +103,7 @@ fn advice(game: Week, current: Job) -> Run {
   open = current.roof.count(:open)
   text: Text = if is_dusk(game.now) {
     chance = game.odds(game.now + 1).chance
-    "Last hour of light, with {open.with_noun("section", "sections")} open and a {chance}% chance of rain tonight."
+    "Last hour of light, with {open.with_noun("section", "sections")} open. Chance of rain tonight: {chance}%."
   } else if current.lumber_quote() is some(cost) and job.can_deliver(game.now) {
     "Press o to order lumber for {money(cost)}. The call takes no time."
   } else {

@@ -14,7 +14,7 @@ test "the warning at dusk gives tonight's chance and the open sections, and no o
     open = current.roof.sections.count(section => section.surface is :open)
     tonight = state.week.odds(now + 1).chance
     expect screen.contains(
-      "with {open.with_noun("section", "sections")} open and a {tonight}% chance of rain tonight."
+      "with {open.with_noun("section", "sections")} open. Chance of rain tonight: {tonight}%."
     )
     if tonight != state.week.odds(now).chance { telling_dusks += 1 }
   }
