@@ -82,3 +82,24 @@ test "no sentence puts an article before a number, where it could be the wrong o
     }
   }
 }
+
+// The crew has found rot in section 2, and has waited ever since.
+fn idle_until(now: Time) -> App {
+  var state = App(1)
+  state.take_turn(:work(:strip, 2))
+  while state.week.now < now { state.take_turn(:wait) }
+  App { ..state, selected: 2 }
+}
+
+// The second line below the picture, after those keys.
+fn hint_after(take state: App, keys: Str) -> Text {
+  view.render(edit state, keys).text().lines()[22]
+}
+
+test "late on Sunday, nobody is told to order lumber" {
+  expect not hint_after(idle_until(86), "m").contains("Press o")
+}
+
+test "on Sunday night, nobody is told to wait for morning" {
+  expect not hint_after(idle_until(90), each("", "m")).contains("morning")
+}
