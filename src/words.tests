@@ -103,3 +103,21 @@ test "late on Sunday, nobody is told to order lumber" {
 test "on Sunday night, nobody is told to wait for morning" {
   expect not hint_after(idle_until(90), each("", "m")).contains("morning")
 }
+
+test "whenever a hint names a key, that key does what the hint says" {
+  set_time_limit(120s)
+  key = each("", "s", "m", "n", "t", "o")
+  for seen in view.states_of_week(1) + List.filled_by(90, turn => idle_until(turn + 1)) {
+    var state = copy seen
+    hint = view.render(edit state, key).text()
+    if hint.contains("Press o to order") {
+      expect hint_after(state, "o").starts_with("The yard will have it here")
+    } else if hint.contains("Press w to wait for morning.") {
+      expect view.render(edit state, "w").text().lines()[1].trim().starts_with("7am")
+    } else if hint.contains("Press w to end the week.") {
+      expect view.render(edit state, "w").text().contains("Week's end")
+    } else {
+      expect not hint.contains("Press")
+    }
+  }
+}
