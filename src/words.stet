@@ -24,10 +24,20 @@ table refusal_text(reason: Refusal) -> Str {
   :unfinished_below   => "Shingles overlap from below. Finish the section that the arrow points to."
 }
 
+fn night_hint(now: Time) -> Str {
+  if calendar.working_hours_left(now) > 0 {
+    "Press w to wait for morning."
+  } else {
+    "Press w to end the week."
+  }
+}
+
 fn notice_line(notice: Notice, now: Time) -> Run {
   text: Text = match notice {
+    :refused(:lumber_not_ordered) if not job.can_deliver(now) =>
+      "There's no lumber for it, and it's too late to order any."
     :refused(reason) => refusal_text(reason)
-    :too_dark => "It's too dark to work. Press w to wait for morning."
+    :too_dark => "It's too dark to work. {night_hint(now)}"
     :ordered => "The yard will have it here by {calendar.hour_name(job.delivery_time(now))}."
     :not_ordered(:no_rot_in_sight) => "Lumber is cut to fit, and you've uncovered no new rot."
     :not_ordered(:too_late) => "The yard can't deliver before the week is out."
@@ -96,9 +106,7 @@ fn is_dusk(now: Time) -> Bool { calendar.is_night(now + 1) }
 
 // The most pressing thing that the player may have overlooked.
 fn advice(game: Week, current: Job) -> Run {
-  if calendar.is_night(game.now) {
-    return Run { text: "Night falls. Press w to wait for morning." }
-  }
+  if calendar.is_night(game.now) { return Run { text: "Night falls. {night_hint(game.now)}" } }
 
   open = current.roof.count(:open)
   text: Text = if is_dusk(game.now) {
