@@ -38,6 +38,9 @@ pub type Week {
   // Nothing that the player does changes the weather.
   claim every method { @weather == (old self).weather }
 
+  // The number in the books is the one that replays this week.
+  claim every method { @seed == (old self).seed }
+
   // The forecast is never revised, so a turn is played by the odds that were given out ahead of it.
   claim every method {
     every turn: Turn { @odds(turn) == (old self).odds(turn) }
@@ -52,6 +55,7 @@ pub type Week {
 pub fn Week.new(seed: u32) -> Week {
   claim result.now == 0 and result.settled.is_empty()
   claim result.job is some(first) and first.is_untouched()
+  claim result.seed == seed and result.weather == Weather(seed) and result.job == nth_job(seed, 0)
 
   Week { seed, job: nth_job(seed, 0), weather: Weather(seed) }
 }
@@ -139,6 +143,11 @@ pub fn Week.take_turn(edit self, move: Move) -> Report {
 
   // Nothing is carried over from one job to the next.
   claim if @settled.size > (old @settled).size and @job is some(next) { next.is_untouched() }
+
+  // The next house's rot comes from the week's number alone, whenever the crew gets there.
+  claim if @settled.size > (old @settled).size and @job is not none {
+    @job == nth_job(@seed, @settled.size)
+  }
 
   edit current = @job else panic("the week is over")
   if move is :work(task, at) {

@@ -156,3 +156,14 @@ test "on each section of each house, rot is 70% likely under a sag and 15% other
     }
   }
 }
+
+// Players pass these numbers on, so a change to the order of the draws would spoil their weeks.
+test "week 7 is the week that it has always been" {
+  sky = Week(7).weather
+  expect List.filled_by(13, turn => sky.odds(turn).chance)
+    == [5, 15, 15, 15, 15, 0, 0, 5, 30, 90, 85, 60, 70]
+  expect List.filled_by(turns_per_week, turn => "{sky.rain(turn)}").join("")
+    == "0000100011013000011000300000022200000000033301000000033000010000001100000010000000000033339"
+  expect survey(7).map(found => if found.has_rot { "x" } else { "." }).join("")
+    == ".........x..xx.xx.x.........."
+}
