@@ -69,3 +69,16 @@ test "each turn has a fair die of its own, which no other turn gives away" {
     }
   }
 }
+
+// A new game picks one of these weeks. Over so many, a bias of about one point shows.
+test "over all 100,000 weeks, each turn's die is fair to every chance" {
+  set_time_limit(120s)
+  var counts = List.filled(turns_per_week, [0; 100])
+  for seed in 0..100_000 {
+    for turn, spell in Weather(seed).spells { counts[turn][spell.roll] += 1 }
+  }
+
+  for faces in counts {
+    for chance in 0..=100 { expect is_likely(faces[..chance].sum(), 100_000, chance) }
+  }
+}

@@ -157,6 +157,17 @@ test "on each section of each house, rot is 70% likely under a sag and 15% other
   }
 }
 
+test "over all 100,000 weeks, each section has rot as often as the screen says" {
+  set_time_limit(120s)
+  weeks = List.filled_by(100_000, seed => survey(u32(seed)))
+  for at in 0..weeks[0].size {
+    for (sags, chance) in [(true, 70), (false, 15)] {
+      rotten = weeks.count(found => found[at] == roof.Condition { sags, has_rot: true })
+      expect weather.is_likely(rotten, weeks.count(found => found[at].sags == sags), chance)
+    }
+  }
+}
+
 // Players pass these numbers on, so a change to the order of the draws would spoil their weeks.
 test "week 7 is the week that it has always been" {
   sky = Week(7).weather
