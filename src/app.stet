@@ -38,6 +38,19 @@ pub fn App.take_turn(edit self, move: Move) {
   // A move takes one turn, or else it's explained and costs nothing.
   claim if @notice is none { @week.now == (old @week).now + 1 } else { @week == old @week }
 
+  // The explanation is true, so nothing that the rules allow is refused.
+  claim if @notice is some(notice) and (old @week).job is some(before) {
+    move is :work(task, at) and match notice {
+      :too_dark => calendar.is_night(@week.now)
+      :refused(reason) => before.roof.is_blocked_by(reason, task, at, @week.now)
+        and not before.roof.allows(task, at, @week.now)
+      else => false
+    }
+  }
+
+  // The turn that's reported is the one that was asked for.
+  claim if @notice is none { @report is some(report) and report.move == move }
+
   settled_before = @week.settled.size
   @report = @week.take_turn(move) catch e {
     @notice = match e {
@@ -57,6 +70,16 @@ pub fn App.take_turn(edit self, move: Move) {
 
 pub fn App.order_lumber(edit self) {
   claim @notice == some(:ordered) or @week == old @week
+
+  // The player is told that lumber is coming just when it is, and otherwise truly why not.
+  claim if (old @week).job is some(before) {
+    match @notice {
+      some(:ordered) => @week.job is some(after) and after.is_after_order(before, (old @week).now)
+      some(:not_ordered(:no_rot_in_sight)) => before.roof.rot_in_sight() == 0
+      some(:not_ordered(:too_late)) => not job.can_deliver((old @week).now)
+      else => false
+    }
+  }
 
   @notice = :ordered
   @week.order_lumber() catch reason { @notice = :not_ordered(reason) }

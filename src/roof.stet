@@ -133,11 +133,31 @@ pub spec fn Roof.allows(self, task: Task, at: Size, now: Time) -> Bool {
   }
 }
 
+// True if that reason describes the section, and is one that stands in the way of the task.
+pub spec fn Roof.is_blocked_by(self, reason: Refusal, task: Task, at: Size, now: Time) -> Bool {
+  section = @sections.get(at) else return false
+  match reason {
+    :already_finished => section.surface is :shingled
+    :already_stripped => task is :strip and section.surface is :open | :tarped
+    :already_tarped => task is :tarp and section.surface is :tarped
+    :not_stripped => task is not :strip and section.surface is :worn
+    :nothing_to_mend => task is :mend and section.boards is :sound
+    :lumber_not_ordered => task is :mend and section.boards is :rotten
+    :lumber_not_here => task is :mend and section.boards is :ordered(due) and now < due
+    :still_rotten => task is :shingle and section.boards is not :sound
+    :unfinished_below => task is :shingle
+      and section.place.downhill is some(below)
+      and @sections.get(below) is some(lower)
+      and lower.surface is not :shingled
+  }
+}
+
 // Says why a task can't be done now, or returns none if it can.
 pub fn Roof.refusal(self, task: Task, at: Size, now: Time) -> Refusal? {
   require at < @sections.size
 
   claim (result is none) == @allows(task, at, now)
+  claim if result is some(reason) { @is_blocked_by(reason, task, at, now) }
 
   section = @sections[at]
   if section.surface is :shingled { return :already_finished }
