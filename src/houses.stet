@@ -3,13 +3,16 @@ import ./roof { Layout, Place }
 
 pub type Dollars = Int
 
-pub data Room { name: Text, ceiling_cost: Dollars }
+// What a house offers or charges. The limit keeps every bill far from overflowing.
+pub type Price = Int where 0 <= it <= 9_999
+
+pub data Room { name: Text, ceiling_cost: Price }
 
 // `plan` draws the roof. A section is `|`, `/` or `\`, for the way that it
 // drains, and a dot is the wall of a gable. There's a room under each column.
-pub data House { name: Text, story: Text, bonus: Dollars, plan: List<Text>, rooms: List<Room> }
+pub data House { name: Text, story: Text, bonus: Price, plan: List<Text>, rooms: List<Room> }
 
-fn room(name: Str, ceiling_cost: Dollars) -> Room { Room { name, ceiling_cost } }
+fn room(name: Str, ceiling_cost: Price) -> Room { Room { name, ceiling_cost } }
 
 pub const all: List<House> = [
   House {

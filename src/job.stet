@@ -29,6 +29,9 @@ pub type Job {
   // All the rain that has fallen on this job is in the gutters or the ceilings.
   claim @fallen == @gutter + @ceilings.sum(ceiling => ceiling.water)
 
+  // However the orders are split, lumber never costs more than one delivery for each section.
+  claim 0 <= @lumber_cost <= 80 * @roof.sections.count(section => section.is_past_ordering())
+
   // The roof and the rooms are the house's own.
   claim @house.is_drawn_by(@roof.sections.map(section => section.place))
   claim @ceilings.map(ceiling => ceiling.room) == @house.rooms
@@ -218,6 +221,9 @@ pub fn Job.bill(self) -> Bill {
   claim result.total() == @pay_due()
   claim result.shingling == @shingling_due() and result.bonus == @bonus_due()
   claim result.lumber == @lumber_cost and result.ceilings == @ceilings_due()
+
+  // Neither lumber nor a ruined ceiling ever adds to the pay.
+  claim result.lumber >= 0 and result.ceilings >= 0
 
   // Nobody pays for a ceiling that's only damp.
   claim if @ceilings.all(ceiling => ceiling.water < ceiling_limit) { result.ceilings == 0 }

@@ -108,6 +108,11 @@ pub fn Section.visible_boards(self) -> Boards? {
 
 pub fn Section.needs_lumber(self) -> Bool { @visible_boards() == some(:rotten) }
 
+// Stripped, and either sound or with its lumber bought.
+pub spec fn Section.is_past_ordering(self) -> Bool {
+  @surface is not :worn and @boards is not :rotten
+}
+
 pub fn Roof.count(self, surface: Surface) -> Size {
   @sections.count(section => section.surface == surface)
 }
