@@ -1,3 +1,4 @@
+import random
 import ./houses
 
 test "each hour brings up the next section to work on, from the eaves up" {
@@ -51,4 +52,31 @@ test "following the sections that come up leads to every house, where arrows rea
   }
 
   expect visited.size == houses.all.size
+}
+
+test "after any move, the section that comes up is the one that the notes promise" (seed: u32) {
+  var app = App(seed), rng = random.new(seed)
+  while app.week.job is not none {
+    app.order_lumber()
+    move = week.hasty_move(app.week, edit rng)
+    if move is :work(_, at) { app.selected = at }
+    app.take_turn(move)
+    current = app.week.job else break
+    if move is :work(:strip | :mend, at) {
+      expect app.selected == at
+      continue
+    }
+
+    sections = current.roof.sections
+    expect sections[app.selected].surface is not :shingled
+    for task in [Task.shingle, Task.mend, Task.strip] {
+      ready = List
+        .filled_by(sections.size, at => at)
+        .filter(at => current.roof.refusal(task, at, app.week.now) is none)
+      if ready.is_empty() { continue }
+      expect ready.has(app.selected)
+      expect ready.all(at => sections[at].place.row <= sections[app.selected].place.row)
+      break
+    }
+  }
 }

@@ -142,3 +142,54 @@ test "rot that was just found is still called rot after its lumber is ordered" {
   expect press(edit state, "{left}s").contains("Jo strips it: rot!")
   expect press(edit state, "o").contains("Jo strips it: rot!")
 }
+
+test "each arrow picks the nearest section that way, around the farmhouse's dormer" {
+  // 0 1 2 3
+  // 4 . . 5
+  // 6 7 8 9
+  (key, targets) = each(
+    ("\x1b[A", [0, 1, 2, 3, 0, 3, 4, 4, 5, 5]),
+    ("\x1b[B", [4, 4, 5, 5, 6, 9, 6, 7, 8, 9]),
+    ("\x1b[C", [1, 2, 3, 3, 5, 5, 7, 8, 9, 9]),
+    (left, [0, 0, 1, 2, 4, 4, 6, 6, 7, 8]),
+  )
+  arrival = states_of_week(1)
+      .first_where(state => state.week.settled.size == 2 and not state.is_showing_bill)
+    else panic("the crew reaches the farmhouse")
+  for from, target in targets {
+    var state = App { ..arrival, selected: from }
+    _ = press(edit state, key)
+    expect state.selected == target
+  }
+}
+
+test "p starts a week with a new number" {
+  var state = states_of_week(1).pop() else panic("a week has states")
+  Random.below.answer_next(4321)
+  _ = press(edit state, "p")
+  expect state == App(4321)
+}
+
+test "no run of keys, resizes and waits panics, and only a roofing key changes the week" (
+  seed: u32,
+) {
+  set_time_limit(120s)
+  var rng = random.new(seed), session = ui.Session.new((80, 24))
+  var state = rng.choice(states_of_week(seed)) else panic("a week has states")
+  roofing = ["s", "m", "n", "t", "o", "w"]
+  others = ["q", "?", "\r", "\x1b", "\x1b[A", "\x1b[B", "\x1b[C", left]
+  for _ in 0..40 {
+    key = if rng.below(2) == 0 {
+      roofing[rng.below(roofing.size)]
+    } else {
+      others[rng.below(others.size)]
+    }
+
+    before = copy state.week
+    session.resize((rng.between(75, 140), rng.between(22, 40)))
+    session.advance(Duration.from_ms(rng.below(100_000)))
+    session.send_keys(key)
+    _ = session.render((edit provider) => with ui.View = edit provider { show(edit state) })
+    expect roofing.has(key) or state.week == before
+  }
+}
