@@ -10,6 +10,17 @@ test "the books list each house's bill, and the week's pay is their sum" {
     pay = last.week.settled.get(index)?.bill().total() else 0
     expect books.contains("{house.name} {words.money(pay)} ")
     sum += pay
+
+    details: Text = match last.week.settled.get(index) {
+      none => "never started"
+      some(done) => {
+        shingled = done.roof.sections.count(section => section.surface is :shingled)
+        ruined = done.ceilings.count(ceiling => ceiling.water >= 6)
+        "{shingled} of {house.layout().size} shingled, {ruined} ceiling"
+      }
+    }
+
+    expect books.contains("{house.name} {words.money(pay)} {details}")
   }
 
   expect books.contains("The week's pay {words.money(sum)} ")

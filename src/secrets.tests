@@ -54,3 +54,12 @@ test "a key that takes no time gives nothing away, and a move only its own secti
     for twin in twins(state, revealed) { expect frames(twin, keys) == real }
   }
 }
+
+// The twins all have one number, which the question shows. See the open questions in NOTES.md.
+test "the rules and the question before quitting give away nothing but the week's number" {
+  var state = App(1)
+  state.work(:strip)
+  [best, worst, _] = twins(state, none) else panic("there are three twins")
+  expect frames(best, "?") == frames(state, "?") and frames(worst, "?") == frames(state, "?")
+  expect frames(best, "q") == frames(worst, "q")
+}

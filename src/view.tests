@@ -193,3 +193,19 @@ test "no run of keys, resizes and waits panics, and only a roofing key changes t
     expect roofing.has(key) or state.week == before
   }
 }
+
+test "the header gives the day, the working hours that are left and the job, all week" {
+  days = [
+    "Monday", "Tuesday", "Wednesday", "Thursday", "Friday", "Saturday", "Sunday", "Week's end",
+  ]
+  for state in states_of_week(each(1, 2, 3)) {
+    house = state.shown_job()?.house else continue
+    now = state.week.now
+    hours = List.filled_by(91 - now, ahead => now + ahead).count(turn => turn % 13 != 12)
+    index = houses.all.find(house) else panic("it's one of the week's houses")
+    shown = screen_of(state).lines()[0].words().list().join(" ")
+    expect shown.starts_with(
+      "{days[now / 13]}, {hours.with_noun("hour", "hours")} left Job {index + 1}/4: {house.name} "
+    )
+  }
+}

@@ -121,3 +121,53 @@ test "whenever a hint names a key, that key does what the hint says" {
     }
   }
 }
+
+test "each refusal is put in its own words" {
+  // In this week, section 2 is rotten and section 0, above it, is sound.
+  (at, keys, answer) = each(
+    (2, "n", "The old shingles are still on"),
+    (2, "ss", "That section is already stripped."),
+    (2, "stt", "That section is already under a tarp."),
+    (2, "sm", "There's no lumber for it."),
+    (2, "som", "Its lumber hasn't come yet."),
+    (2, "sn", "Nails won't hold in rot."),
+    (2, "sowwwwmm", "Those boards are sound."),
+    (2, "sowwwwmns", "That section is finished."),
+    (0, "sn", "Shingles overlap from below."),
+    (2, "soo", "Lumber is cut to fit"),
+    (2, "s{"w".repeat(85)}o", "The yard can't deliver"),
+  )
+  var state = App(1), screen = ""
+  for key in keys.chars {
+    state.selected = at
+    screen = view.render(edit state, "{key}").text()
+  }
+
+  expect screen.lines()[22].starts_with(answer)
+}
+
+test "the story names the ceilings that this turn brought down, and no others" {
+  var most = 0
+  for seed in 0..12 {
+    states = view.states_of_week(u32(seed))
+    for step in 1..states.size {
+      if states[step].week.now == states[step - 1].week.now { continue }
+      before = states[step - 1].week.job else panic("a turn is taken on a job")
+      after = states[step].shown_job() else panic("its result is shown")
+      fallen = after.ceilings.filter(
+        ceiling => ceiling.water >= 6
+          and before.ceilings.any(was => was.room == ceiling.room and was.water < 6)
+      )
+      story = view.screen_of(states[step]).lines()[21]
+      expect match fallen {
+        [] => not story.contains("Down")
+        [one] => story.ends_with("Down comes the {one.room.name.lower_ascii()} ceiling.")
+        else => story.ends_with("Down come {fallen.size} ceilings.")
+      }
+
+      most = max(most, fallen.size)
+    }
+  }
+
+  expect most > 1
+}
