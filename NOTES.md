@@ -7,8 +7,8 @@
 - **Can lumber be bought before rot is seen?** No: it's cut to fit. With a stock of spare boards,
   nobody would need to strip ahead.
 - **Can a job lose money?** Yes. Ruined ceilings are charged in full, even past the job's pay.
-- **Should lumber be sold at 2pm on Sunday?** It is, and the screen suggests it. It comes in the last
-  hour, so the section can be mended but never shingled, and the money is always wasted. The
+- **Should lumber be sold at 2pm on Sunday?** It is, and the screen suggests it. It comes in the
+  last hour, so the section can be mended but never shingled, and the money is always wasted. The
   alternative is to close the yard an hour sooner.
 - **May the week's number be shown before the week is over?** The question before quitting shows it,
   so that an abandoned week can be replayed. A player could decline to quit, and scout that week in

@@ -225,6 +225,10 @@ pub fn Job.bill(self) -> Bill {
   // Neither lumber nor a ruined ceiling ever adds to the pay.
   claim result.lumber >= 0 and result.ceilings >= 0
 
+  // The earnings and the costs each fit in an Int, so no step of the total can overflow.
+  claim 0 <= result.shingling + result.bonus <= Int.max_value()
+  claim result.lumber + result.ceilings <= Int.max_value()
+
   // Nobody pays for a ceiling that's only damp.
   claim if @ceilings.all(ceiling => ceiling.water < ceiling_limit) { result.ceilings == 0 }
 
