@@ -1,18 +1,7 @@
 # Notes
 
 ## Open questions about the spec
-- **Who picks the hour's section?** The spec says that each hour "brings up a roof section", but
-  stripping ahead needs a choice. So the game brings one up, and the player may move to any other
-  at no cost.
-- **Can lumber be bought before rot is seen?** No: it's cut to fit. With a stock of spare boards,
-  nobody would need to strip ahead.
-- **Can a job lose money?** Yes. Ruined ceilings are charged in full, even past the job's pay.
-- **Should lumber be sold at 2pm on Sunday?** It is, and the screen suggests it. It comes in the
-  last hour, so the section can be mended but never shingled, and the money is always wasted. The
-  alternative is to close the yard an hour sooner.
-- **May the week's number be shown before the week is over?** The question before quitting shows it,
-  so that an abandoned week can be replayed. A player could decline to quit, and scout that week in
-  a second terminal. The alternative is to show it only in the books.
+None.
 
 ## Rules that must always hold
 1. New shingles go on only above a finished section, or at the roof's edge.
@@ -33,7 +22,9 @@
 - The four jobs come in a fixed order, and none can be skipped. The next starts at once.
 - A job pays $200 for each shingled section, and the house's bonus if all of them are. A job that's
   unfinished after Sunday night is settled as it stands. Finishing the week early earns no more.
+- A job can lose money: lumber and ruined ceilings are charged in full, even past its pay.
 - A sagging section has a 70% chance of rot, and any other 15%.
+- Lumber is sold only for rot in sight, so there's no stock of spare boards.
 - An order costs $60, plus $20 a section. It comes in four hours, or by the next morning if that's
   sooner. One that would come after the week's last working hour has begun is refused.
 - Old shingles, tarps and new shingles all shed every drop. Tarps cost only their hour, and mending
@@ -44,6 +35,10 @@
 - Each day's last hour opens with a warning of the night, in place of a new house's story or a
   quote for lumber. The answer to an order or a refused key covers it until the next arrow.
 - The section that comes up is the lowest that can be shingled, or else mended, or else stripped.
-  One that was just stripped or mended stays up.
-- Nothing is saved, so quitting a week that's under way asks first.
+  One that was just stripped or mended stays up. The player may pick any other, at no cost.
+- In the picture, sound boards read "bare" when they're open, and "tarp" under a tarp. Rot has the
+  same labels either way.
+- While a job is under way, the line of keys shows the arrows too.
+- Nothing is saved, so quitting a week that's under way asks first. The question gives the week's
+  number, so that an abandoned week can be replayed.
 - On a terminal that's too small, the game pauses until it's enlarged.

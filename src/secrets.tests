@@ -55,7 +55,7 @@ test "a key that takes no time gives nothing away, and a move only its own secti
   }
 }
 
-// The twins all have one number, which the question shows. See the open questions in NOTES.md.
+// The twins all have one number, which the question shows so that the week can be replayed.
 test "the rules and the question before quitting give away nothing but the week's number" {
   var state = App(1)
   state.work(:strip)
