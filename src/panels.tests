@@ -7,7 +7,7 @@ import ./view
 // The words in the panels to the right of the picture, on one line, without their borders.
 fn panel_words(screen: Str) -> Text {
   var text = ""
-  for line in screen.lines()[4..21] {
+  for line in screen.lines()[4..20] {
     for cell in line.pad_end(80).char_list()[55..79] {
       text.push_char(if cell == '─' { ' ' } else { cell })
     }

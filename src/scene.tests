@@ -4,15 +4,16 @@ import ./weather { Rain }
 
 fn picture(take current: Job, rain: Rain) -> Frame {
   flow = current.rain_on(rain)
-  var frame = Frame((54, 17))
+  var frame = Frame((54, 16))
   backdrop = Sky { is_night: false, gloom: 0, rain, tick: 0 }
   Scene { job: current, now: 0, selected: none, flow, sky: backdrop }.draw(edit frame)
   frame
 }
 
-test "every house fits, with its rooms and an arrow on each section" {
+test "every house fits, with its chimney, its rooms and an arrow on each section" {
   house = houses.all[each(0..houses.all.size)]
   text = picture(Job(house, 1), 0).text()
+  expect text.contains(" ▄▄▄▄▄\n")
   expect house.rooms.all(room => text.contains(room.name))
   expect text.count("↓") + text.count("↙") + text.count("↘") == house.layout().size
 }
@@ -55,7 +56,7 @@ test "the picture shows each section's state, its drain and its water, and each 
     current = state.shown_job() else continue
     screen = view.screen_of(state)
     plan = current.house.plan
-    (left, top) = ((54 - 10 * plan[0].size) / 2, 16 - 3 * plan.size)
+    (left, top) = ((54 - 10 * plan[0].size) / 2, 15 - 3 * plan.size)
     for at, section in current.roof.sections {
       (column, row) = (left + 10 * section.place.column, top + 3 * section.place.row)
       middle = cell_text(screen, column, row + 1)
@@ -87,7 +88,7 @@ test "the picture shows each section's state, its drain and its water, and each 
     }
 
     for column, ceiling in current.ceilings {
-      [gauge, name, cost] = [17, 18, 19].map(row => cell_text(screen, left + 10 * column, row))
+      [gauge, name, cost] = [16, 17, 18].map(row => cell_text(screen, left + 10 * column, row))
         else panic("a room has three rows")
       expect gauge.contains("RUINED") == (ceiling.water >= 6)
       expect ceiling.water >= 6

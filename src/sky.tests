@@ -46,7 +46,7 @@ expect drops(Odds { chance: 40, rain: 2 }) == "••" and drops(Odds { chance: 
 
 test "rain is drawn only when some has fallen" {
   rain = each(0, 1, 9)
-  var frame = Frame((54, 17))
+  var frame = Frame((54, 16))
   Sky(Week(1), rain, 0).draw(edit frame)
   expect frame.text().contains("/") == (rain > 0)
 }

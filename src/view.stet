@@ -96,7 +96,7 @@ fn job_site(state: App, current: Job) {
     })
   })
 
-  ui.column(height: :fixed(2), () => {
+  ui.column(height: :fixed(3), () => {
     for line in words.narration(state, current) { ui.label(line.text, style: line.style) }
   })
 }

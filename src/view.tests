@@ -36,6 +36,28 @@ pub fn states_of_week(seed: u32) -> List<App> {
   states
 }
 
+// The hasty crew reaches that job in week 1, strips the whole roof and does no more. These are the
+// states from its arrival to its bill.
+pub fn states_of_neglect(job_index: Size) -> List<App> {
+  var state: App = states_of_week(1)
+      .first_where(seen => seen.week.settled.size == job_index and not seen.is_showing_bill)
+    else panic("the crew reaches every house")
+  var states: List<App> = [state]
+  while state.week.job is some(current) {
+    worn = current.roof.sections.find_where(section => section.surface is :worn)
+    state.take_turn(
+      if worn is some(at) and not calendar.is_night(state.week.now) {
+        :work(:strip, at)
+      } else {
+        :wait
+      }
+    )
+    states.push(state)
+  }
+
+  states
+}
+
 test "keys pick a section, strip it and shingle it" {
   var state = App(2)
   expect press(edit state, "{left}s").contains("bare")
@@ -109,6 +131,16 @@ test "random keys play to the end of the week, and nothing on the way is cut off
   while state.shown_job() is not none {
     expect not press(edit state, keys[rng.below(keys.size)]).contains("…")
   }
+}
+
+test "nothing is cut off on any house, with its whole roof open and every ceiling ruined" {
+  set_time_limit(120s)
+  index = each(0..houses.all.size)
+  screens = states_of_neglect(index).map(state => screen_of(state))
+  for screen in screens { expect not screen.contains("…") }
+
+  bill = screens.last() else panic("a job has screens")
+  expect bill.count("RUINED") == houses.all[index].rooms.size and bill.contains("Your pay")
 }
 
 test "each key makes its own move on the selected section, and a refused one costs nothing" {

@@ -121,7 +121,7 @@ fn advice(game: Week, current: Job) -> Run {
   Run { text, style: palette.caution }
 }
 
-// The two lines below the picture.
+// The lines below the picture, where there's room for three.
 pub fn narration(state: App, current: Job) -> List<Run> {
   game = state.week
   headline = if state.report is some(report) {

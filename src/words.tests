@@ -49,7 +49,7 @@ test "the story of each turn says what was found, whether it rained and how much
   for state in view.states_of_week(each(1, 2, 3)) {
     report = state.report else continue
     leaked = report.runoff.leaked.sum()
-    story = view.screen_of(state).lines()[21]
+    story = view.screen_of(state).lines()[20]
     expect story.contains("It stays dry.") == (report.rain == 0)
     expect story.contains("the gutters take it all") == (report.rain > 0 and leaked == 0)
     expect story.contains("Rain! {leaked} unit") == (leaked > 0)
@@ -69,7 +69,7 @@ test "a job that starts in the last hour of light opens with the warning" {
 
 test "the warning at dusk doesn't say a 85%" {
   var state = App(1)
-  warning = view.render(edit state, "w".repeat(11)).text().lines()[22]
+  warning = view.render(edit state, "w".repeat(11)).text().lines()[21]
   expect warning.contains("85%") and not warning.contains(" a 85%")
 }
 
@@ -93,7 +93,7 @@ fn idle_until(now: Time) -> App {
 
 // The second line below the picture, after those keys.
 fn hint_after(take state: App, keys: Str) -> Text {
-  view.render(edit state, keys).text().lines()[22]
+  view.render(edit state, keys).text().lines()[21]
 }
 
 test "late on Sunday, nobody is told to order lumber" {
@@ -143,7 +143,7 @@ test "each refusal is put in its own words" {
     screen = view.render(edit state, "{key}").text()
   }
 
-  expect screen.lines()[22].starts_with(answer)
+  expect screen.lines()[21].starts_with(answer)
 }
 
 test "the story names the ceilings that this turn brought down, and no others" {
@@ -158,7 +158,7 @@ test "the story names the ceilings that this turn brought down, and no others" {
         ceiling => ceiling.water >= 6
           and before.ceilings.any(was => was.room == ceiling.room and was.water < 6)
       )
-      story = view.screen_of(states[step]).lines()[21]
+      story = view.screen_of(states[step]).lines()[20]
       expect match fallen {
         [] => not story.contains("Down")
         [one] => story.ends_with("Down comes the {one.room.name.lower_ascii()} ceiling.")
