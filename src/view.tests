@@ -11,7 +11,7 @@ pub fn render(edit state: App, keys: Str, size: (Int, Int) = (80, 24)) -> Frame 
   session.render((edit provider) => with ui.View = edit provider { show(edit state) })
 }
 
-fn press(edit state: App, keys: Str, size: (Int, Int) = (80, 24)) -> Text {
+pub fn press(edit state: App, keys: Str, size: (Int, Int) = (80, 24)) -> Text {
   render(edit state, keys, size).text()
 }
 

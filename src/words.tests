@@ -171,3 +171,17 @@ test "the story names the ceilings that this turn brought down, and no others" {
 
   expect most > 1
 }
+
+test "the warning of the night outlasts a refused key and an order" {
+  var state = App(25)
+  for (keys, answer, lumber) in [
+    ("{"w".repeat(10)}s", "Jo strips it: rot! Rain! 4 units leak in.", "$0"),
+    ("n", "Nails won't hold in rot.", "$0"),
+    ("o", "The yard will have it here by 7am.", "-$80"),
+  ] {
+    screen = view.press(edit state, keys)
+    expect screen.contains(answer) and screen.contains("Monday, 73 hours left")
+    expect screen.contains("│ Lumber{lumber.pad_start(16)} │")
+    expect screen.contains("with 1 section open. Chance of rain tonight: 30%.")
+  }
+}
