@@ -1,25 +1,46 @@
 import ./view
 
+fn expect_warning_just_at_dusk(state: App) {
+  current = state.week.job else return
+  if state.is_showing_bill { return }
+
+  now = state.week.now
+  screen = view.screen_of(state)
+  expect screen.contains("Last hour of light") == (now % 13 == 11)
+  if now % 13 != 11 { return }
+
+  open = current.roof.sections.count(section => section.surface is :open)
+  tonight = state.week.odds(now + 1).chance
+  expect screen.contains(
+    "with {open.with_noun("section", "sections")} open. Chance of rain tonight: {tonight}%."
+  )
+}
+
 test "the warning at dusk gives tonight's chance and the open sections, and no other hour has it" {
   var telling_dusks = 0
   for state in view.states_of_week(u32(each(0..12))) {
-    current = state.week.job else continue
-    if state.is_showing_bill or state.notice is not none { continue }
-
+    expect_warning_just_at_dusk(state)
     now = state.week.now
-    screen = view.screen_of(state)
-    expect screen.contains("Last hour of light") == (now % 13 == 11)
-    if now % 13 != 11 { continue }
-
-    open = current.roof.sections.count(section => section.surface is :open)
-    tonight = state.week.odds(now + 1).chance
-    expect screen.contains(
-      "with {open.with_noun("section", "sections")} open. Chance of rain tonight: {tonight}%."
-    )
-    if tonight != state.week.odds(now).chance { telling_dusks += 1 }
+    if now % 13 != 11 or state.week.job is none { continue }
+    if state.week.odds(now + 1).chance != state.week.odds(now).chance { telling_dusks += 1 }
   }
 
   expect telling_dusks > 0
+}
+
+test "on any house, no key takes the warning away until the last hour has been spent" {
+  set_time_limit(120s)
+  for seen in view.states_of_neglect(each(0..4)) {
+    current = seen.week.job else continue
+    if seen.week.now % 13 != 11 { continue }
+    for at in 0..current.roof.sections.size {
+      for keys in ["s", "m", "n", "t", "w", "o", "oo", "om", "o?\r", "o\x1b[A"] {
+        var state = App { ..seen, selected: at }
+        _ = view.press(edit state, keys)
+        expect_warning_just_at_dusk(state)
+      }
+    }
+  }
 }
 
 test "an order costs what was quoted, and its lumber can be used from the hour that was promised" {
