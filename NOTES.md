@@ -13,6 +13,8 @@ None.
    week's pay is the sum of those bills.
 7. A move that's refused costs me nothing.
 8. What the screen tells me is true, and it never gives away hidden rot or the rain that's to come.
+9. Whenever I'm choosing the day's last hour of work, I can see how many sections are open and the
+   chance of rain tonight.
 
 ## Other rules
 - The week is seven days of twelve hours, from 7am. Each night is one turn, in which nobody works,
@@ -32,8 +34,8 @@ None.
 - A leak goes into the room under the section's column. Ceilings don't dry.
 - The section's panel warns when this turn's rain would ruin the ceiling with that section open,
   counting every leak into the room. Where other leaks add to it, it gives the room's total.
-- Each day's last hour opens with a warning of the night, in place of a new house's story or a
-  quote for lumber. The answer to an order or a refused key covers it until the next arrow.
+- The warning of the night stays on a job's screen for all of its 6pm turn, along with any answer to
+  an order or a refused key. It takes the place of a new house's story or a quote for lumber.
 - The section that comes up is the lowest that can be shingled, or else mended, or else stripped.
   One that was just stripped or mended stays up. The player may pick any other, at no cost.
 - In the picture, sound boards read "bare" when they're open, and "tarp" under a tarp. Rot has the

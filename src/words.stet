@@ -104,15 +104,20 @@ fn report_line(report: Report, current: Job) -> Run {
 
 fn is_dusk(now: Time) -> Bool { calendar.is_night(now + 1) }
 
+fn night_warning(game: Week, current: Job) -> Run {
+  open = current.roof.count(:open).with_noun("section", "sections")
+  chance = game.odds(game.now + 1).chance
+  Run {
+    text: "Last hour of light, with {open} open. Chance of rain tonight: {chance}%.",
+    style: palette.caution,
+  }
+}
+
 // The most pressing thing that the player may have overlooked.
 fn advice(game: Week, current: Job) -> Run {
   if calendar.is_night(game.now) { return Run { text: "Night falls. {night_hint(game.now)}" } }
 
-  open = current.roof.count(:open)
-  text: Text = if is_dusk(game.now) {
-    chance = game.odds(game.now + 1).chance
-    "Last hour of light, with {open.with_noun("section", "sections")} open. Chance of rain tonight: {chance}%."
-  } else if current.lumber_quote() is some(cost) and job.can_deliver(game.now) {
+  text: Text = if current.lumber_quote() is some(cost) and job.can_deliver(game.now) {
     "Press o to order lumber for {money(cost)}. The call takes no time."
   } else {
     ""
@@ -130,13 +135,20 @@ pub fn narration(state: App, current: Job) -> List<Run> {
     Run { text: "" }
   }
 
-  if state.notice is some(notice) { return [headline, notice_line(notice, game.now)] }
   if state.is_showing_bill { return [headline] }
-  if state.report is none and not is_dusk(game.now) {
+  if state.report is none and state.notice is none and not is_dusk(game.now) {
     return current.house.story.lines().map(line => Run { text: line })
   }
 
-  [headline, advice(game, current)]
+  var lines: List<Run> = [headline]
+  if is_dusk(game.now) { lines.push(night_warning(game, current)) }
+  if state.notice is some(notice) {
+    lines.push(notice_line(notice, game.now))
+  } else if not is_dusk(game.now) {
+    lines.push(advice(game, current))
+  }
+
+  lines
 }
 
 // What a section is like, and what it needs.

@@ -112,9 +112,10 @@ fn idle_until(now: Time) -> App {
   App { ..state, selected: 2 }
 }
 
-// The second line below the picture, after those keys.
+// The last line below the picture, after those keys.
 fn hint_after(take state: App, keys: Str) -> Text {
-  view.render(edit state, keys).text().lines()[21]
+  screen = view.press(edit state, keys)
+  screen.lines()[20..23].last_where(line => not line.is_blank()) else panic("nothing is said")
 }
 
 test "late on Sunday, nobody is told to order lumber" {
