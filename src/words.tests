@@ -207,3 +207,24 @@ test "the warning of the night outlasts a refused key and an order" {
     expect screen.contains("with 1 section open. Chance of rain tonight: 30%.")
   }
 }
+
+test "at 6pm, lumber is quoted for the morning along with the report and the warning" {
+  var state = App(25)
+  screen = view.press(edit state, "{"w".repeat(10)}s")
+  for part in ["rot! Rain! 4 units leak in.", "1 section open", "tonight: 30%", "$80, by 7am"] {
+    expect screen.contains(part)
+  }
+
+  expect not view.press(edit state, "o").contains("Press o")
+}
+
+test "at night, lumber is quoted for the morning, which is four hours sooner than if I wait" {
+  var state = App(25)
+  screen = view.press(edit state, "{"w".repeat(10)}st")
+  expect screen.contains("Press w to wait for morning.") and screen.contains("$80, by 7am")
+  expect hint_after(state, "w").contains("$80, by 11am")
+
+  mended = view.press(edit state, "owm")
+  expect mended.contains("Dad fits new boards.") and mended.contains("Tuesday")
+  expect mended.lines()[1].trim().starts_with("8am")
+}
