@@ -43,27 +43,47 @@ test "on any house, no key takes the warning away until the last hour has been s
   }
 }
 
-test "an order costs what was quoted, and its lumber can be used from the hour that was promised" {
-  var orders = 0
-  for state in view.states_of_week(each(1, 2, 3)) {
-    before = state.week.job else continue
-    quote =
-      view.screen_of(state).cut_text("order lumber for $").1?.cut('.').0.to_int() else continue
-    at = before.roof.sections.find_where(section => section.needs_lumber())
-      else panic("there's no rot")
-
-    var ordered = copy state
-    promise = view.render(edit ordered, "o").text()
-    after = ordered.week.job else panic("an order takes no time")
-    expect after.bill().total() == before.bill().total() - quote
-
-    var due = state.week.now
-    while after.roof.refusal(:mend, at, due) is not none { due += 1 }
-    expect promise.contains("The yard will have it here by {calendar.hour_name(due)}.")
-    orders += 1
+// Presses o, and compares what happens with what the screen had offered. True if lumber was bought.
+fn try_quote(state: App) -> Bool {
+  before = state.week.job else return false
+  screen = view.screen_of(state)
+  var ordered = copy state
+  answer = view.press(edit ordered, "o")
+  after = ordered.week.job else panic("an order takes no time")
+  expect not answer.contains("Press o")
+  if after == before {
+    expect not screen.contains("Press o")
+    return false
   }
 
-  expect orders > 0
+  at = before.roof.sections.find_where(section => section.needs_lumber())
+    else panic("there's no rot")
+  var due = state.week.now
+  while after.roof.refusal(:mend, at, due) is not none { due += 1 }
+  expect answer.contains("The yard will have it here by {calendar.hour_name(due)}.")
+
+  price = before.bill().total() - after.bill().total()
+  hour: Text = if due % 13 == 12 { "night (7pm)" } else { calendar.hour_name(due) }
+  if state.notice is none {
+    expect screen.contains("Press o to order lumber for ${price}, by {hour}.")
+    expect screen.contains("Press w to wait for morning.") == (state.week.now % 13 == 12)
+  }
+
+  true
+}
+
+test "an order costs what was quoted, and its lumber can be used from the hour that was promised" {
+  expect view.states_of_week(each(1, 2, 3)).count(state => try_quote(state)) > 0
+}
+
+test "on any house, at any hour, there's a true quote just when an order would be accepted" {
+  set_time_limit(120s)
+  var hours = Set<Int>()
+  for state in view.states_of_neglect(each(0..4)) {
+    if try_quote(state) { _ = hours.add(state.week.now % 13) }
+  }
+
+  expect hours.size == 13
 }
 
 test "the story of each turn says what was found, whether it rained and how much came in" {
