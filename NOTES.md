@@ -15,6 +15,8 @@ None.
 8. What the screen tells me is true, and it never gives away hidden rot or the rain that's to come.
 9. Whenever I'm choosing the day's last hour of work, I can see how many sections are open and the
    chance of rain tonight.
+10. Any quote that I'm shown can be taken, at just that price, and the lumber comes at just that
+    hour.
 
 ## Other rules
 - The week is seven days of twelve hours, from 7am. Each night is one turn, in which nobody works,
@@ -35,7 +37,10 @@ None.
 - The section's panel warns when this turn's rain would ruin the ceiling with that section open,
   counting every leak into the room. Where other leaks add to it, it gives the room's total.
 - The warning of the night stays on a job's screen for all of its 6pm turn, along with any answer to
-  an order or a refused key. It takes the place of a new house's story or a quote for lumber.
+  an order or a refused key. It takes the place of a new house's story.
+- Lumber is quoted, with its price and its hour, whenever an order would be accepted. At 6pm that's
+  along with the warning, and at night with the hint to press w. The answer to a refused key covers
+  the quote until the next arrow or move. At 3pm it reads "by night (7pm)".
 - The section that comes up is the lowest that can be shingled, or else mended, or else stripped.
   One that was just stripped or mended stays up. The player may pick any other, at no cost.
 - In the picture, sound boards read "bare" when they're open, and "tarp" under a tarp. Rot has the

@@ -34,7 +34,11 @@ pub fn hours_between(from: Time, to: Time) -> Int {
 pub fn day_name(turn: Turn) -> Str { day_names[turn / turns_per_day] }
 
 pub fn hour_name(turn: Turn) -> Text {
-  if is_night(turn) { return "night" }
+  if is_night(turn) { "night" } else { clock_time(turn) }
+}
+
+// When a turn begins.
+pub fn clock_time(turn: Turn) -> Text {
   hour = first_hour + turn % turns_per_day
   if hour < 12 { "{hour}am" } else if hour == 12 { "noon" } else { "{hour - 12}pm" }
 }

@@ -23,6 +23,7 @@ pub fn rules() {
         "",
         "time, and the truck takes {job.delivery_hours} hours: ${job.delivery_fee}, plus ${job.board_cost} a section.",
       )
+      key_row("", "A late order, even at night, comes by morning.")
     })
 
     ui.text("""

@@ -33,3 +33,9 @@ test "the rules give the game's real numbers" {
     expect rules.contains(part)
   }
 }
+
+test "the rules say when lumber can be ordered" {
+  var state = app.App(1)
+  rules = view.press(edit state, "?")
+  expect rules.contains("A late order, even at night, comes by morning.")
+}

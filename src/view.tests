@@ -74,7 +74,7 @@ test "the first screen has the job, the forecast and the keys" {
 
 test "rot is found, ordered for, waited on and mended" {
   var state = App(1)
-  expect press(edit state, "{left}s").contains("Press o to order lumber for $80.")
+  expect press(edit state, "{left}s").contains("Press o to order lumber for $80, by noon.")
   expect press(edit state, "n").contains("Nails won't hold in rot.")
   expect press(edit state, "o").contains("The yard will have it here by noon.")
 

@@ -1,7 +1,7 @@
 // Puts the state of the game into sentences.
 import extra/tui { Run }
 import ./app { App, Notice }
-import ./calendar { Time }
+import ./calendar { Time, Turn }
 import ./houses { Dollars }
 import ./job { Job, ceiling_limit }
 import ./palette
@@ -113,17 +113,14 @@ fn night_warning(game: Week, current: Job) -> Run {
   }
 }
 
-// The most pressing thing that the player may have overlooked.
-fn advice(game: Week, current: Job) -> Run {
-  if calendar.is_night(game.now) { return Run { text: "Night falls. {night_hint(game.now)}" } }
-
-  text: Text = if current.lumber_quote() is some(cost) and job.can_deliver(game.now) {
-    "Press o to order lumber for {money(cost)}. The call takes no time."
-  } else {
-    ""
+fn quote_line(cost: Dollars, due: Turn) -> Run {
+  // The forecast calls that turn night, which alone wouldn't give the hour.
+  clock: Text = if calendar.is_night(due) { " ({calendar.clock_time(due)})" } else { "" }
+  terms = "{money(cost)}, by {calendar.hour_name(due)}{clock}"
+  Run {
+    text: "Press o to order lumber for {terms}. The call takes no time.",
+    style: palette.caution,
   }
-
-  Run { text, style: palette.caution }
 }
 
 // The lines below the picture, where there's room for three.
@@ -142,10 +139,14 @@ pub fn narration(state: App, current: Job) -> List<Run> {
 
   var lines: List<Run> = [headline]
   if is_dusk(game.now) { lines.push(night_warning(game, current)) }
-  if state.notice is some(notice) {
-    lines.push(notice_line(notice, game.now))
-  } else if not is_dusk(game.now) {
-    lines.push(advice(game, current))
+  if state.notice is some(notice) { return lines + [notice_line(notice, game.now)] }
+
+  if calendar.is_night(game.now) {
+    lines.push(Run { text: "Night falls. {night_hint(game.now)}" })
+  }
+
+  if current.lumber_quote() is some(cost) and job.can_deliver(game.now) {
+    lines.push(quote_line(cost, job.delivery_time(game.now)))
   }
 
   lines
