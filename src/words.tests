@@ -248,3 +248,22 @@ test "at night, lumber is quoted for the morning, which is four hours sooner tha
   expect mended.contains("Dad fits new boards.") and mended.contains("Tuesday")
   expect mended.lines()[1].trim().starts_with("8am")
 }
+
+test "from 2pm on Sunday, lumber is neither offered nor sold" {
+  var state = App(25)
+  for keys in ["{"w".repeat(84)}s", "o", "m"] {
+    screen = view.press(edit state, keys)
+    expect not screen.contains("Press o")
+    expect screen.contains("Sunday, 5 hours left") and screen.contains("Rot: needs lumber")
+    expect screen.contains("│ Lumber{"$0".pad_start(16)} │")
+  }
+
+  expect hint_after(state, "wwww").starts_with("Last hour of light")
+  expect hint_after(state, "wwwww") == "Night falls. Press w to end the week."
+}
+
+test "lumber that's ordered at 1pm on Sunday can still be fitted and shingled over" {
+  var state = App(25)
+  expect view.press(edit state, "{"w".repeat(83)}s").contains("$80, by 5pm")
+  expect view.press(edit state, "owwwwmn").contains("Shingled 1/4")
+}
