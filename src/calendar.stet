@@ -20,6 +20,15 @@ pub fn is_night(time: Time) -> Bool {
   time % turns_per_day == hours_per_day
 }
 
+// True if at least two of the week's working hours begin at or after that time.
+pub spec fn leaves_two_working_hours(time: Int) -> Bool {
+  any first in time..turns_per_week {
+    any second in first + 1..turns_per_week {
+      not is_morning(first + 1) and not is_morning(second + 1)
+    }
+  }
+}
+
 pub fn next_morning(turn: Turn) -> Time { (turn / turns_per_day + 1) * turns_per_day }
 
 pub fn working_hours_left(time: Time) -> Int {

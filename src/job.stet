@@ -32,6 +32,11 @@ pub type Job {
   // However the orders are split, lumber never costs more than one delivery for each section.
   claim 0 <= @lumber_cost <= 80 * @roof.sections.count(section => section.is_past_ordering())
 
+  // Nobody has paid for lumber that leaves less than an hour to mend in and an hour to shingle in.
+  claim every section in @roof.sections {
+    if section.lumber_due() is some(due) { calendar.leaves_two_working_hours(due) }
+  }
+
   // The roof and the rooms are the house's own.
   claim @house.is_drawn_by(@roof.sections.map(section => section.place))
   claim @ceilings.map(ceiling => ceiling.room) == @house.rooms

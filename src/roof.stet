@@ -113,6 +113,10 @@ pub spec fn Section.is_past_ordering(self) -> Bool {
   @surface is not :worn and @boards is not :rotten
 }
 
+pub spec fn Section.lumber_due(self) -> Time? {
+  if @boards is :ordered(due) { due } else { none }
+}
+
 pub fn Roof.count(self, surface: Surface) -> Size {
   @sections.count(section => section.surface == surface)
 }
