@@ -17,6 +17,7 @@ None.
    chance of rain tonight.
 10. Any quote that I'm shown can be taken, at just that price, and the lumber comes at just that
     hour.
+11. I never pay for lumber that comes with fewer than two working hours left in the week.
 
 ## Other rules
 - The week is seven days of twelve hours, from 7am. Each night is one turn, in which nobody works,
@@ -30,7 +31,7 @@ None.
 - A sagging section has a 70% chance of rot, and any other 15%.
 - Lumber is sold only for rot in sight, so there's no stock of spare boards.
 - An order costs $60, plus $20 a section. It comes in four hours, or by the next morning if that's
-  sooner. One that would come after the week's last working hour has begun is refused.
+  sooner. The clock alone closes the yard, whether or not a section could be finished.
 - Old shingles, tarps and new shingles all shed every drop. Tarps cost only their hour, and mending
   or shingling a section takes the tarp off that section alone.
 - A leak goes into the room under the section's column. Ceilings don't dry.

@@ -76,7 +76,7 @@ pub fn App.order_lumber(edit self) {
     match @notice {
       some(:ordered) => @week.job is some(after) and after.is_after_order(before, (old @week).now)
       some(:not_ordered(:no_rot_in_sight)) => before.roof.rot_in_sight() == 0
-      some(:not_ordered(:too_late)) => not job.can_deliver((old @week).now)
+      some(:not_ordered(:too_late)) => not job.is_yard_open((old @week).now)
       else => false
     }
   }

@@ -10,6 +10,7 @@ pub const section_pay = 200
 pub const board_cost = 20
 pub const delivery_fee = 60
 pub const delivery_hours = 4
+pub const last_order: Turn = 84  // 1pm on Sunday
 
 // A ceiling is ruined once it has taken this many units of rain. It doesn't dry during a job.
 pub const ceiling_limit = 6
@@ -115,12 +116,11 @@ pub fn delivery_time(now: Turn) -> Time {
   min(now + delivery_hours, calendar.next_morning(now))
 }
 
-pub fn can_deliver(now: Turn) -> Bool {
-  // Nobody pays for lumber that comes after the last working hour has begun.
-  claim result
-    == any time in delivery_time(now)..calendar.turns_per_week { not calendar.is_night(time) }
+pub fn is_yard_open(now: Turn) -> Bool {
+  // It sells for as long as its lumber would leave an hour to mend in and an hour to shingle in.
+  claim result == calendar.leaves_two_working_hours(delivery_time(now))
 
-  calendar.working_hours_left(delivery_time(now)) > 0
+  now <= last_order
 }
 
 // The claims spell out the rules' numbers, so that a slip in a constant can't change them too.
@@ -145,12 +145,12 @@ pub spec fn Job.is_after_order(self, before: Job, now: Turn) -> Bool {
 }
 
 pub fn Job.order_lumber(edit self, now: Turn) {
-  claim succeeds == ((old @roof).rot_in_sight() > 0 and can_deliver(now))
+  claim succeeds == ((old @roof).rot_in_sight() > 0 and is_yard_open(now))
   claim if fails { self == old self }
   claim if succeeds { @is_after_order(old self, now) }
 
   cost = @lumber_quote() else fail OrderRefusal.no_rot_in_sight
-  if not can_deliver(now) { fail OrderRefusal.too_late }
+  if not is_yard_open(now) { fail OrderRefusal.too_late }
   @roof.order_lumber(delivery_time(now))
   @lumber_cost += cost
 }

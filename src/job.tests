@@ -43,8 +43,8 @@ test "lumber isn't sold for hidden rot, twice over, or too late to use" {
   var job = cottage([2])
   expect job.order_lumber(0) fails :no_rot_in_sight
   job.work(:strip, 2, 0)
-  expect job.order_lumber(calendar.turns_per_week - 5) fails :too_late
-  job.order_lumber(calendar.turns_per_week - 6)
+  expect job.order_lumber(calendar.turns_per_week - each(1..=6)) fails :too_late
+  job.order_lumber(calendar.turns_per_week - 7)
   expect job.order_lumber(0) fails :no_rot_in_sight
 }
 

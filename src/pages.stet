@@ -5,6 +5,7 @@ import ./job
 import ./palette
 import ./panels { amount_row }
 import ./week { Week }
+import ./words
 
 pub fn rules() {
   ui.panel("Open Roof, Gathering Clouds", height: :fill, gap: 1, padding: (2, 0), () => {
@@ -24,6 +25,7 @@ pub fn rules() {
         "time, and the truck takes {job.delivery_hours} hours: ${job.delivery_fee}, plus ${job.board_cost} a section.",
       )
       key_row("", "A late order, even at night, comes by morning.")
+      key_row("", "The yard takes its last order at {words.last_order_time()}.")
     })
 
     ui.text("""

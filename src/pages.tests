@@ -38,4 +38,5 @@ test "the rules say when lumber can be ordered" {
   var state = app.App(1)
   rules = view.press(edit state, "?")
   expect rules.contains("A late order, even at night, comes by morning.")
+  expect rules.contains("The yard takes its last order at 1pm on Sunday.")
 }

@@ -80,7 +80,7 @@ pub fn Week.order_lumber(edit self) {
   claim @now == old @now and @settled == old @settled
   claim if fails { self == old self }
   claim if (old @job) is some(before) {
-    succeeds == (before.roof.rot_in_sight() > 0 and job.can_deliver(@now))
+    succeeds == (before.roof.rot_in_sight() > 0 and job.is_yard_open(@now))
   }
 
   claim if succeeds and (old @job) is some(before) {

@@ -78,7 +78,7 @@ fn play_keeping_books(seed: u32) -> Week {
       current = week.job else return week
       expect current.house == house and week.earnings() == books
       rot = current.roof.sections.count(section => section.visible_boards() == some(:rotten))
-      if rot > 0 and week.now <= 85 and rng.below(2) == 0 {
+      if rot > 0 and week.now <= 84 and rng.below(2) == 0 {
         week.order_lumber()
         pay -= 60 + 20 * rot
       }

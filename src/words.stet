@@ -12,6 +12,10 @@ pub fn money(amount: Dollars) -> Text {
   "{if amount < 0 { "-" } else { "" }}${amount.abs().with_commas()}"
 }
 
+pub fn last_order_time() -> Text {
+  "{calendar.hour_name(job.last_order)} on {calendar.day_name(job.last_order)}"
+}
+
 table refusal_text(reason: Refusal) -> Str {
   :already_finished   => "That section is finished."
   :already_stripped   => "That section is already stripped."
@@ -34,13 +38,13 @@ fn night_hint(now: Time) -> Str {
 
 fn notice_line(notice: Notice, now: Time) -> Run {
   text: Text = match notice {
-    :refused(:lumber_not_ordered) if not job.can_deliver(now) =>
+    :refused(:lumber_not_ordered) if not job.is_yard_open(now) =>
       "There's no lumber for it, and it's too late to order any."
     :refused(reason) => refusal_text(reason)
     :too_dark => "It's too dark to work. {night_hint(now)}"
     :ordered => "The yard will have it here by {calendar.hour_name(job.delivery_time(now))}."
     :not_ordered(:no_rot_in_sight) => "Lumber is cut to fit, and you've uncovered no new rot."
-    :not_ordered(:too_late) => "The yard can't deliver before the week is out."
+    :not_ordered(:too_late) => "The yard has closed. It takes no orders after {last_order_time()}."
   }
 
   Run { text, style: if notice is :ordered { palette.good } else { palette.caution } }
@@ -145,7 +149,7 @@ pub fn narration(state: App, current: Job) -> List<Run> {
     lines.push(Run { text: "Night falls. {night_hint(game.now)}" })
   }
 
-  if current.lumber_quote() is some(cost) and job.can_deliver(game.now) {
+  if current.lumber_quote() is some(cost) and job.is_yard_open(game.now) {
     lines.push(quote_line(cost, job.delivery_time(game.now)))
   }
 

@@ -177,7 +177,9 @@ test "each refusal is put in its own words" {
     (2, "sowwwwmns", "That section is finished."),
     (0, "sn", "Shingles overlap from below."),
     (2, "soo", "Lumber is cut to fit"),
-    (2, "s{"w".repeat(85)}o", "The yard can't deliver"),
+    (2, "s{"w".repeat(84)}m", "There's no lumber for it, and it's too late to order any."),
+    (2, "s{"w".repeat(84)}o", "The yard has closed. It takes no orders after 1pm on Sunday."),
+    (2, "s{"w".repeat(85)}o", "The yard has closed."),
   )
   var state = App(1), screen = ""
   for key in keys.chars {
