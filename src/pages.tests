@@ -40,3 +40,17 @@ test "the rules say when lumber can be ordered" {
   expect rules.contains("A late order, even at night, comes by morning.")
   expect rules.contains("The yard takes its last order at 1pm on Sunday.")
 }
+
+test "a crew that made $120 and ruined nothing hears nothing from the plasterer" {
+  var state = app.App(25)
+  books = view.press(edit state, "{"w".repeat(83)}sowwwwmnw\r")
+  expect books.count("$120") == 2 and books.contains("0 ceilings ruined")
+  expect not books.contains("plasterer") and books.contains("A lean week")
+}
+
+test "a crew that made $120 and ruined a ceiling gets the fruit basket" {
+  var state = app.App(25)
+  books = view.press(edit state, "{"w".repeat(10)}sowwmnsnsn{"w".repeat(72)}\r")
+  expect books.count("$120") == 2 and books.contains("3 of 4 shingled, 1 ceiling ruined")
+  expect books.contains("The plasterer sends a fruit basket, with his thanks.")
+}
