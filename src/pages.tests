@@ -54,3 +54,38 @@ test "a crew that made $120 and ruined a ceiling gets the fruit basket" {
   expect books.count("$120") == 2 and books.contains("3 of 4 shingled, 1 ceiling ruined")
   expect books.contains("The plasterer sends a fruit basket, with his thanks.")
 }
+
+// The books, if the crew did no more work from here on.
+fn books_after_stopping(take state: app.App) -> app.App {
+  while state.week.job is not none { state.take_turn(:wait) }
+  state.close_bill()
+  state
+}
+
+test "the closing line goes by the week's pay, and the plasterer's by a ruined ceiling on any job" {
+  set_time_limit(120s)
+  var seen = Set<Text>(), early_damage = 0
+  for seed in 0..60 {
+    for stopped in view.states_of_week(u32(seed)) {
+      if not stopped.is_showing_bill { continue }
+      state = books_after_stopping(stopped)
+      pay = state.week.earnings()
+      damage = state.week.settled.map(done => done.ceilings.any(ceiling => ceiling.water >= 6))
+      books = view.screen_of(state)
+      for (line, is_due) in [
+        ("help-wanted page", pay <= 0),
+        ("A lean week", 1 <= pay <= 2999 and not damage.has(true)),
+        ("plasterer", 1 <= pay <= 2999 and damage.has(true)),
+        ("The bills are paid.", 3000 <= pay <= 4499),
+        ("A good week.", 4500 <= pay <= 5799),
+      ] {
+        expect books.contains(line) == is_due
+        if is_due { _ = seen.add(line) }
+      }
+
+      if books.contains("plasterer") and damage.last() == some(false) { early_damage += 1 }
+    }
+  }
+
+  expect seen.size == 5 and early_damage > 0
+}
