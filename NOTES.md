@@ -47,6 +47,8 @@ None.
 - In the picture, sound boards read "bare" when they're open, and "tarp" under a tarp. Rot has the
   same labels either way.
 - While a job is under way, the line of keys shows the arrows too.
+- For a week's pay of $1 to $2,999, the books end with the plasterer's thanks if a ceiling was ruined
+  on any job, and otherwise with a line about a lean week. The other closing lines go by pay alone.
 - Nothing is saved, so quitting a week that's under way asks first. The question gives the week's
   number, so that an abandoned week can be replayed.
 - On a terminal that's too small, the game pauses until it's enlarged.

@@ -48,13 +48,14 @@ fn key_row(key: Str, meaning: Str) {
 }
 
 // The best crew in balance.tests makes about $5,500, and a flawless week about $6,800.
-table verdict(earnings: Dollars) -> Str {
-  ..=0        => "Mom has left the help-wanted page by your plate."
-  1..=2999    => "The plasterer sends a fruit basket, with his thanks."
-  3000..=4499 => "The bills are paid. Nobody mentions the weather at dinner."
-  4500..=5799 => "A good week. Dad is pricing a new ladder."
-  5800..=6499 => "The phone hasn't stopped ringing. You're booked until fall."
-  else        => "Grandpa nods, once. They're painting your name on the truck."
+table verdict(earnings: Dollars, has_ruined_ceiling: Bool) -> Str {
+  ..=0        | _     => "Mom has left the help-wanted page by your plate."
+  1..=2999    | true  => "The plasterer sends a fruit basket, with his thanks."
+  1..=2999    | false => "A lean week. Every ceiling held, but it's beans for dinner."
+  3000..=4499 | _     => "The bills are paid. Nobody mentions the weather at dinner."
+  4500..=5799 | _     => "A good week. Dad is pricing a new ladder."
+  5800..=6499 | _     => "The phone hasn't stopped ringing. You're booked until fall."
+  _           | _     => "Grandpa nods, once. They're painting your name on the truck."
 }
 
 pub fn takings(game: Week) {
@@ -75,6 +76,7 @@ pub fn takings(game: Week) {
 
     ui.separator()
     panels.total_row("The week's pay", game.earnings())
-    ui.label(verdict(game.earnings()))
+    has_ruined_ceiling = game.settled.any(done => not done.ruined_ceilings().is_empty())
+    ui.label(verdict(game.earnings(), has_ruined_ceiling))
   })
 }

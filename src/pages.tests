@@ -45,7 +45,8 @@ test "a crew that made $120 and ruined nothing hears nothing from the plasterer"
   var state = app.App(25)
   books = view.press(edit state, "{"w".repeat(83)}sowwwwmnw\r")
   expect books.count("$120") == 2 and books.contains("0 ceilings ruined")
-  expect not books.contains("plasterer") and books.contains("A lean week")
+  expect not books.contains("plasterer")
+  expect books.contains("A lean week. Every ceiling held, but it's beans for dinner.")
 }
 
 test "a crew that made $120 and ruined a ceiling gets the fruit basket" {
@@ -88,4 +89,10 @@ test "the closing line goes by the week's pay, and the plasterer's by a ruined c
   }
 
   expect seen.size == 5 and early_damage > 0
+}
+
+test "a ruined ceiling changes the closing line only for a pay of $1 to $2,999" {
+  for pay in -100..7000 {
+    expect (verdict(pay, true) != verdict(pay, false)) == (1 <= pay <= 2999)
+  }
 }
