@@ -29,7 +29,7 @@ fn Look.new(label: Str, texture: Str, color: u8, background: u8) -> Look {
 fn look_of(section: Section, now: Time) -> Look {
   label: Text = match section.visible_boards() {
     none => if section.sags { "sags" } else { "" }
-    some(:sound) => "bare"
+    some(:sound) => if section.surface is :tarped { "tarp" } else { "bare" }
     some(:rotten) => "ROT"
     some(:ordered(due)) => if due <= now {
       "mend"

@@ -1,3 +1,4 @@
+import ./app { App }
 import ./houses
 import ./view
 import ./weather { Rain }
@@ -43,7 +44,8 @@ fn expected_label(section: Section, now: Int) -> Text? {
   match section.visible_boards() {
     _ if section.surface is :shingled => none
     none => if section.sags { "sags" } else { none }
-    some(:sound) => "bare"
+    some(:sound) if section.surface is :open => "bare"
+    some(:sound) => "tarp"
     some(:rotten) => "ROT"
     some(:ordered(due)) if due <= now => "mend"
     some(:ordered(due)) =>
@@ -65,7 +67,7 @@ test "the picture shows each section's state, its drain and its water, and each 
         none => not middle.bytes.any(byte => byte.is_letter())
       }
 
-      // Only the texture tells an open section from one that's under a tarp.
+      // Only the texture tells open rot from rot that's under a tarp.
       if state.is_showing_bill or at != state.selected {
         texture = cell_text(screen, column, row)
         is_boards = ["═", "▒", "░"].any(grain => texture.contains(grain))  // Trickles hide some.
@@ -101,4 +103,11 @@ test "the picture shows each section's state, its drain and its water, and each 
       "{current.fallen} = {current.gutter} gutter + {current.fallen - current.gutter} inside"
     )
   }
+}
+
+test "sound boards read bare until they're tarped" {
+  var state = App(1)
+  expect cell_text(view.press(edit state, "s"), 27, 13).contains(" bare ")
+  expect cell_text(view.press(edit state, "t"), 27, 13).contains(" tarp ")
+  expect view.press(edit state, "q").contains("Give up on week 1?")
 }
