@@ -1,6 +1,6 @@
 // What the screen shows, and what each key does.
 import extra/term_ui as ui
-import extra/tui { Style }
+import extra/tui { Run, Style }
 import ./app { App }
 import ./calendar
 import ./houses
@@ -60,7 +60,19 @@ fn board(edit state: App) {
   }
 
   quit_key(edit state)
-  ui.key_help()
+  key_line(state)
+}
+
+// `key_help` would list each arrow by its name, and there's no room for that.
+fn key_line(state: App) {
+  is_paused = state.is_showing_rules or state.is_showing_bill or state.is_confirming_quit
+  ui.row(gap: 2, () => {
+    if state.week.job is not none and not is_paused {
+      ui.styled_text([Run { text: "←↑↓→ " }, Run { text: "pick", style: ui.theme().muted }])
+    }
+
+    ui.key_help()
+  })
 }
 
 // A week isn't saved, and q is next to w, so this asks before dropping one that's under way.

@@ -72,6 +72,23 @@ test "the first screen has the job, the forecast and the keys" {
   }
 }
 
+const roofing_line =
+  "←↑↓→ pick  s strip  m mend  n shingle  t tarp  o order  w wait  ? rules  q quit"
+
+test "the line of keys has the arrows just while they pick a section" {
+  (keys, line) = each(
+    ("", roofing_line),
+    ("w".repeat(12), roofing_line),
+    ("?", "enter up the ladder  q quit"),
+    ("sq", "y quit  n keep roofing"),
+    ("sqn", roofing_line),
+    ("w".repeat(91), "enter pack up the truck  q quit"),
+    ("{"w".repeat(91)}\r", "p play a new week  r replay this one  q quit"),
+  )
+  var state = App(1)
+  expect press(edit state, keys).lines()[23] == line
+}
+
 test "rot is found, ordered for, waited on and mended" {
   var state = App(1)
   expect press(edit state, "{left}s").contains("Press o to order lumber for $80, by noon.")
