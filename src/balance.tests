@@ -1,7 +1,6 @@
 // Simple crews play many weeks, to check that the game rewards the choices that it's about. They
 // see only what a player sees.
 import ./calendar
-import ./houses
 import ./job { Job }
 import ./roof { Roof, Task }
 import ./runoff
@@ -62,6 +61,7 @@ fn choose(crew: Crew, game: Week, current: Job) -> Move {
   best
 }
 
+// A full week finishes four houses. The fifth is there for a quick crew's spare hours.
 data Record { mean_earnings: Int, full_weeks: Int, ruined: Int }
 
 fn play_100_weeks(crew: Crew) -> Record {
@@ -77,7 +77,7 @@ fn play_100_weeks(crew: Crew) -> Record {
 
     earnings += game.earnings()
     ruined += game.settled.sum(done => done.ruined_ceilings().size)
-    if game.settled.count(done => done.roof.is_finished()) == houses.all.size { full_weeks += 1 }
+    if game.settled.count(done => done.roof.is_finished()) >= 4 { full_weeks += 1 }
   }
 
   Record { mean_earnings: earnings / 100, full_weeks, ruined }

@@ -1,4 +1,4 @@
-// The week's jobs, in the order that they're done.
+// The week's jobs, in the order that they're numbered.
 import ./roof { Layout, Place }
 
 pub type Dollars = Int
@@ -74,6 +74,19 @@ pub const all: List<House> = [
       room("Gallery", 700),
       room("Study", 400),
     ],
+  },
+  House {
+    name: "Gil's hay barn",
+    story: """
+      Eight plain sections, and not a valley among them. Gil can
+      forgive a wet stall, but do keep the rain out of his dairy.
+      """,
+    bonus: 300,
+    plan: [  // from the ridge down
+      `||||`,
+      `||||`,
+    ],
+    rooms: [room("Stalls", 150), room("Loft", 100), room("Shed", 100), room("Dairy", 250)],
   },
 ]
 
@@ -183,6 +196,14 @@ test "valleys lead around a gable" {
   expect all[1].layout().map(place => place.downhill) == [4, 4, 5, 5, none, none]
   expect all[2].layout().map(place => place.downhill) == [4, 4, 5, 5, 6, 9, none, none, none, none]
   expect all[3].layout().map(place => place.downhill) == [5, 5, 6, 7, 7, 8, 8, 8, none]
+}
+
+test "the barn drains straight down, over four cheap rooms" {
+  barn = all[4]
+  expect barn.layout().map(place => place.downhill) == [4, 5, 6, 7, none, none, none, none]
+  expect barn.rooms.map(each => "{each.name} {each.ceiling_cost}").join(", ")
+    == "Stalls 150, Loft 100, Shed 100, Dairy 250"
+  expect barn.name == "Gil's hay barn" and barn.bonus == 300
 }
 
 test "every section has a room under it, and rests on the one below or at the eaves" {

@@ -10,7 +10,7 @@ import ./words
 pub fn rules() {
   ui.panel("Open Roof, Gathering Clouds", height: :fill, gap: 1, padding: (2, 0), () => {
     ui.text("""
-      Mom, Dad, your sister Jo and you have one week to redo four roofs. Each
+      Mom, Dad, your sister Jo and you have one week to redo five roofs. Each
       hour brings up a section. Work on it, or pick another with the arrows.
       """)
     ui.column(() => {
@@ -47,7 +47,7 @@ fn key_row(key: Str, meaning: Str) {
   })
 }
 
-// The best crew in balance.tests makes about $5,500, and a flawless week about $6,800.
+// The best crew in balance.tests makes about $5,900, and four flawless houses about $6,800.
 table verdict(earnings: Dollars, has_ruined_ceiling: Bool) -> Str {
   ..=0        | _     => "Mom has left the help-wanted page by your plate."
   1..=2999    | true  => "The plasterer sends a fruit basket, with his thanks."
@@ -74,8 +74,11 @@ pub fn takings(game: Week) {
       })
     }
 
-    ui.separator()
-    panels.total_row("The week's pay", game.earnings())
+    ui.column(() => {
+      ui.separator()
+      panels.total_row("The week's pay", game.earnings())
+    })
+
     has_ruined_ceiling = game.settled.any(done => not done.ruined_ceilings().is_empty())
     ui.label(verdict(game.earnings(), has_ruined_ceiling))
   })

@@ -1,6 +1,7 @@
 import extra/tui { Color, Frame }
 import ./app { App }
 import ./calendar
+import ./houses
 import ./roof { Section }
 import ./view
 
@@ -110,7 +111,7 @@ fn number_after(label: Str, game: Week, current: Job, at: Size) -> Int {
 
 test "a closed section lets in just what the panel warned of, if it's stripped and the rain comes" {
   game = Week(1)
-  var current = Job(houses.all[each(0..4)], 1)
+  var current = Job(houses.all[each(0..houses.all.size)], 1)
   at = each(0..current.roof.sections.size)
   warned = number_after("chance that ", game, current, at)
   current.work(:strip, at, 0)

@@ -37,9 +37,10 @@ pub fn states_of_week(seed: u32) -> List<App> {
 }
 
 // The hasty crew reaches that job in week 1, strips the whole roof and does no more. These are the
-// states from its arrival to its bill.
+// states from its arrival to its bill. For the barn it's week 7, in which there's time to get
+// there.
 pub fn states_of_neglect(job_index: Size) -> List<App> {
-  var state: App = states_of_week(1)
+  var state: App = states_of_week(if job_index == 4 { 7 } else { 1 })
       .first_where(seen => seen.week.settled.size == job_index and not seen.is_showing_bill)
     else panic("the crew reaches every house")
   var states: List<App> = [state]
@@ -67,7 +68,7 @@ test "keys pick a section, strip it and shingle it" {
 test "the first screen has the job, the forecast and the keys" {
   var state = App(2)
   screen = press(edit state, "")
-  for part in ["Monday, 84 hours left", "Job 1/4", "7am", "pot of tea", "chance of rot", "quit"] {
+  for part in ["Monday, 84 hours left", "Job 1/5", "7am", "pot of tea", "chance of rot", "quit"] {
     expect screen.contains(part)
   }
 }
@@ -129,7 +130,7 @@ test "quitting asks first once the week is under way" {
 test "the week ends with the books, and can be replayed" {
   var state = App(2)
   screen = press(edit state, "{left}sn{"w".repeat(100)}\r")
-  expect screen.count("$200") == 2 and screen.count("never started") == 3
+  expect screen.count("$200") == 2 and screen.count("never started") == 4
   _ = press(edit state, "r")
   expect state == App(2)
 }
@@ -254,7 +255,7 @@ test "the header gives the day, the working hours that are left and the job, all
     index = houses.all.find(house) else panic("it's one of the week's houses")
     shown = screen_of(state).lines()[0].words().list().join(" ")
     expect shown.starts_with(
-      "{days[now / 13]}, {hours.with_noun("hour", "hours")} left Job {index + 1}/4: {house.name} "
+      "{days[now / 13]}, {hours.with_noun("hour", "hours")} left Job {index + 1}/5: {house.name} "
     )
   }
 }

@@ -175,6 +175,7 @@ test "week 7 is the week that it has always been" {
     == [5, 15, 15, 15, 15, 0, 0, 5, 30, 90, 85, 60, 70]
   expect List.filled_by(turns_per_week, turn => "{sky.rain(turn)}").join("")
     == "0000100011013000011000300000022200000000033301000000033000010000001100000010000000000033339"
-  expect survey(7).map(found => if found.has_rot { "x" } else { "." }).join("")
-    == ".........x..xx.xx.x.........."
+  rot = survey(7).map(found => if found.has_rot { "x" } else { "." }).join("")
+  expect rot[..29] == ".........x..xx.xx.x.........."
+  expect rot[29..] == "....x.xx"  // the barn
 }
