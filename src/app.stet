@@ -12,10 +12,11 @@ pub type Direction = up | down | left | right
 pub data App {
   week: Week,
   selected: Size = 0,
-  // The last turn on this job.
+  // The last turn, until its bills are closed.
   report: Report? = none,
   notice: Notice? = none,
-  is_showing_bill: Bool = false,
+  // The houses whose bills are still to be closed. The first is on the screen.
+  bills: List<Size> = [],
   is_showing_rules: Bool = false,
   is_confirming_quit: Bool = false,
 }
@@ -26,11 +27,12 @@ pub fn App.new(seed: u32) -> App {
   app
 }
 
-// The job on the screen. There's none after the week's last bill.
-pub fn App.shown_job(self) -> read Job? {
-  if @is_showing_bill { return @week.settled.last() }
-  if @week.job is some(current) { current } else { none }
-}
+pub fn App.is_showing_bill(self) -> Bool { not @bills.is_empty() }
+
+// The house on the screen. There's none after the week's last bill.
+pub fn App.shown_house(self) -> Size? { @bills.first() else @week.crew_at }
+
+pub fn App.shown_job(self) -> read Job? { @week.sites[try @shown_house()].job }
 
 pub fn App.work(edit self, task: Task) { @take_turn(:work(task, @selected)) }
 
@@ -39,7 +41,7 @@ pub fn App.take_turn(edit self, move: Move) {
   claim if @notice is none { @week.now == (old @week).now + 1 } else { @week == old @week }
 
   // The explanation is true, so nothing that the rules allow is refused.
-  claim if @notice is some(notice) and (old @week).job is some(before) {
+  claim if @notice is some(notice) and (old @week).job() is some(before) {
     move is :work(task, at) and match notice {
       :too_dark => calendar.is_night(@week.now)
       :refused(reason) => before.roof.is_blocked_by(reason, task, at, @week.now)
@@ -51,7 +53,7 @@ pub fn App.take_turn(edit self, move: Move) {
   // The turn that's reported is the one that was asked for.
   claim if @notice is none { @report is some(report) and report.move == move }
 
-  settled_before = @week.settled.size
+  stages = @week.sites.map(site => site.stage)
   @report = @week.take_turn(move) catch e {
     @notice = match e {
       Refusal(reason) => :refused(reason)
@@ -62,7 +64,10 @@ pub fn App.take_turn(edit self, move: Move) {
   }
 
   @notice = none
-  @is_showing_bill = @week.settled.size > settled_before
+  @bills = []
+  for at, site in @week.sites {
+    if site.stage is :settled and stages[at] is not :settled { @bills.push(at) }
+  }
 
   // A section that was just opened stays up, since the player has to decide what to do about it.
   if move is not :work(:strip | :mend, _) { @bring_up_section() }
@@ -72,9 +77,9 @@ pub fn App.order_lumber(edit self) {
   claim @notice == some(:ordered) or @week == old @week
 
   // The player is told that lumber is coming just when it is, and otherwise truly why not.
-  claim if (old @week).job is some(before) {
+  claim if (old @week).job() is some(before) {
     match @notice {
-      some(:ordered) => @week.job is some(after) and after.is_after_order(before, (old @week).now)
+      some(:ordered) => @week.job() is some(after) and after.is_after_order(before, (old @week).now)
       some(:not_ordered(:no_rot_in_sight)) => before.roof.rot_in_sight() == 0
       some(:not_ordered(:too_late)) => not job.is_yard_open((old @week).now)
       else => false
@@ -85,10 +90,13 @@ pub fn App.order_lumber(edit self) {
   @week.order_lumber() catch reason { @notice = :not_ordered(reason) }
 }
 
-pub fn App.close_bill(edit self) { (@is_showing_bill, @report) = (false, none) }
+pub fn App.close_bill(edit self) {
+  _ = @bills.remove(0)
+  if @bills.is_empty() { @report = none }
+}
 
 fn App.bring_up_section(edit self) {
-  if @week.job is some(current) { @selected = next_section(current.roof, @week.now) }
+  if @week.job() is some(current) { @selected = next_section(current.roof, @week.now) }
 }
 
 // The lowest section that can be shingled, or else mended, or else stripped.
@@ -107,7 +115,7 @@ fn next_section(unfinished: Roof, now: Time) -> Size {
 pub fn App.move_selection(edit self, direction: Direction) {
   claim @week == old @week
 
-  current = @week.job else return
+  current = @week.job() else return
   from = current.roof.sections[@selected].place
   var nearest: Int? = none
   for at, section in current.roof.sections {

@@ -38,7 +38,7 @@ test "following the sections that come up leads to every house, where arrows rea
   // Week 7 has so little rot that there's time for the barn.
   (seed, reached) = each((2, 4), (7, houses.all.size))
   var app = App(u32(seed)), visited = Set<Text>()
-  while app.week.job is some(current) {
+  while app.week.job() is some(current) {
     visited.add(current.house.name)
     expect count_reachable(app) == current.roof.sections.size
 
@@ -58,12 +58,12 @@ test "following the sections that come up leads to every house, where arrows rea
 
 test "after any move, the section that comes up is the one that the notes promise" (seed: u32) {
   var app = App(seed), rng = random.new(seed)
-  while app.week.job is not none {
+  while app.week.job() is not none {
     app.order_lumber()
     move = week.hasty_move(app.week, edit rng)
     if move is :work(_, at) { app.selected = at }
     app.take_turn(move)
-    current = app.week.job else break
+    current = app.week.job() else break
     if move is :work(:strip | :mend, at) {
       expect app.selected == at
       continue

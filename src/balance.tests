@@ -68,16 +68,16 @@ fn play_100_weeks(crew: Crew) -> Record {
   var earnings = 0, full_weeks = 0, ruined = 0
   for seed in 0..100 {
     var game = Week(u32(seed))
-    while game.job is some(current) {
+    while game.job() is some(current) {
       _ = game.take_turn(choose(crew, game, current))
-      if game.job is not none {
+      if game.job() is not none {
         game.order_lumber() catch _ {}
       }
     }
 
     earnings += game.earnings()
-    ruined += game.settled.sum(done => done.ruined_ceilings().size)
-    if game.settled.count(done => done.roof.is_finished()) >= 4 { full_weeks += 1 }
+    ruined += game.settled().sum(done => done.ruined_ceilings().size)
+    if game.settled().count(done => done.roof.is_finished()) >= 4 { full_weeks += 1 }
   }
 
   Record { mean_earnings: earnings / 100, full_weeks, ruined }

@@ -60,14 +60,15 @@ table verdict(earnings: Dollars, has_ruined_ceiling: Bool) -> Str {
 
 pub fn takings(game: Week) {
   ui.panel("The books for week {game.seed}", height: :fill, gap: 1, padding: (7, 1), () => {
-    for index, house in houses.all {
+    for site in game.sites {
       ui.column(() => {
-        done = game.settled.get(index) else {
-          amount_row(house.name, 0)
+        done = site.job
+        if site.stage is :unstarted {
+          amount_row(done.house.name, 0)
           return ui.label("  never started", style: palette.faint)
         }
 
-        amount_row(house.name, done.bill().total(), palette.strong)
+        amount_row(done.house.name, done.bill().total(), palette.strong)
         shingled = "{done.roof.count(:shingled)} of {done.roof.sections.size} shingled"
         ruined = done.ruined_ceilings().size.with_noun("ceiling", "ceilings")
         ui.label("  {shingled}, {ruined} ruined", style: palette.faint)
@@ -79,7 +80,7 @@ pub fn takings(game: Week) {
       panels.total_row("The week's pay", game.earnings())
     })
 
-    has_ruined_ceiling = game.settled.any(done => not done.ruined_ceilings().is_empty())
+    has_ruined_ceiling = game.settled().any(done => not done.ruined_ceilings().is_empty())
     ui.label(verdict(game.earnings(), has_ruined_ceiling))
   })
 }

@@ -1,4 +1,5 @@
 import ./app
+import ./houses
 import ./view
 import ./words
 
@@ -7,11 +8,11 @@ test "the books list each house's bill, and the week's pay is their sum" {
   books = view.screen_of(last).replace("│", "").words().list().join(" ")
   var sum = 0
   for index, house in houses.all {
-    pay = last.week.settled.get(index)?.bill().total() else 0
+    pay = last.week.settled().get(index)?.bill().total() else 0
     expect books.contains("{house.name} {words.money(pay)} ")
     sum += pay
 
-    details: Text = match last.week.settled.get(index) {
+    details: Text = match last.week.settled().get(index) {
       none => "never started"
       some(done) => {
         shingled = done.roof.sections.count(section => section.surface is :shingled)
@@ -58,8 +59,8 @@ test "a crew that made $120 and ruined a ceiling gets the fruit basket" {
 
 // The books, if the crew did no more work from here on.
 fn books_after_stopping(take state: app.App) -> app.App {
-  while state.week.job is not none { state.take_turn(:wait) }
-  state.close_bill()
+  while state.week.job() is not none { state.take_turn(:wait) }
+  while state.is_showing_bill() { state.close_bill() }
   state
 }
 
@@ -68,10 +69,10 @@ test "the closing line goes by the week's pay, and the plasterer's by a ruined c
   var seen = Set<Text>(), early_damage = 0
   for seed in 0..60 {
     for stopped in view.states_of_week(u32(seed)) {
-      if not stopped.is_showing_bill { continue }
+      if not stopped.is_showing_bill() { continue }
       state = books_after_stopping(stopped)
       pay = state.week.earnings()
-      damage = state.week.settled.map(done => done.ceilings.any(ceiling => ceiling.water >= 6))
+      damage = state.week.settled().map(done => done.ceilings.any(ceiling => ceiling.water >= 6))
       books = view.screen_of(state)
       for (line, is_due) in [
         ("help-wanted page", pay <= 0),

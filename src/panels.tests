@@ -80,8 +80,8 @@ test "the panel tells the truth about each section, all week" {
   set_time_limit(120s)
   var panels = List<Text>()
   for state in view.states_of_week(1) + view.states_of_week(2) {
-    current = state.week.job else continue
-    if state.is_showing_bill { continue }
+    current = state.week.job() else continue
+    if state.is_showing_bill() { continue }
     for at in 0..current.roof.sections.size {
       shown = panel_words(view.screen_of(App { ..state, selected: at })).cut_text(" This job").0
       expect shown == expected_panel(state.week, current, at)
@@ -160,7 +160,7 @@ test "two small leaks that would ruin a ceiling together turn its line red" {
 test "on any roof, the panel warns just when this turn would ruin the ceiling with the section open" {
   set_time_limit(120s)
   for state in view.states_of_week(u32(each(0..8))) {
-    current = state.week.job else continue
+    current = state.week.job() else continue
     odds = state.week.odds(state.week.now)
     for at, section in current.roof.sections {
       water = current.ceilings[section.place.column].water
@@ -202,9 +202,9 @@ test "the running total and the bill show each sum, and the header adds up the b
   for state in view.states_of_week(each(1, 2, 3)) {
     current = state.shown_job() else continue
     screen = view.screen_of(state)
-    expect panel_words(screen).ends_with(expected_money(current, state.is_showing_bill))
+    expect panel_words(screen).ends_with(expected_money(current, state.is_showing_bill()))
 
-    if state.is_showing_bill { earned += current.bill().total() }
+    if state.is_showing_bill() { earned += current.bill().total() }
     expect screen.lines()[0].trim().ends_with("Earned {words.money(earned)}")
   }
 }

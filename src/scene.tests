@@ -68,7 +68,7 @@ test "the picture shows each section's state, its drain and its water, and each 
       }
 
       // Only the texture tells open rot from rot that's under a tarp.
-      if state.is_showing_bill or at != state.selected {
+      if state.is_showing_bill() or at != state.selected {
         texture = cell_text(screen, column, row)
         is_boards = ["═", "▒", "░"].any(grain => texture.contains(grain))  // Trickles hide some.
         expect is_boards == (section.surface is :open)

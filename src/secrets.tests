@@ -43,8 +43,8 @@ test "a key that takes no time gives nothing away, and a move only its own secti
   set_time_limit(120s)
   keys = each("s", "m", "n", "t", "w", "o", "\x1b[A")
   for step, seen in view.states_of_week(1) {
-    current = seen.week.job else continue
-    if seen.is_showing_bill { continue }
+    current = seen.week.job() else continue
+    if seen.is_showing_bill() { continue }
     state = App { ..seen, selected: step % current.roof.sections.size }
 
     var after = copy state

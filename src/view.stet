@@ -46,9 +46,9 @@ fn board(edit state: App) {
         or ui.is_pressed(:char('?')) {
       state.is_showing_rules = false
     }
-  } else if state.shown_job() is some(current) {
-    job_site(state, current)
-    if not state.is_showing_bill {
+  } else if state.shown_house() is some(here) {
+    job_site(state, here)
+    if not state.is_showing_bill() {
       roofing_keys(edit state)
     } else if ui.is_pressed(:enter, help: "pack up the truck") {
       state.close_bill()
@@ -65,9 +65,9 @@ fn board(edit state: App) {
 
 // `key_help` would list each arrow by its name, and there's no room for that.
 fn key_line(state: App) {
-  is_paused = state.is_showing_rules or state.is_showing_bill or state.is_confirming_quit
+  is_paused = state.is_showing_rules or state.is_showing_bill() or state.is_confirming_quit
   ui.row(gap: 2, () => {
-    if state.week.job is not none and not is_paused {
+    if state.week.job() is not none and not is_paused {
       ui.styled_text([Run { text: "←↑↓→ " }, Run { text: "pick", style: ui.theme().muted }])
     }
 
@@ -78,7 +78,7 @@ fn key_line(state: App) {
 // A week isn't saved, and q is next to w, so this asks before dropping one that's under way.
 fn quit_key(edit state: App) {
   if not ui.is_pressed(:char('q'), help: "quit") { return }
-  if state.week.now > 0 and state.week.job is not none {
+  if state.week.now > 0 and state.week.job() is not none {
     state.is_confirming_quit = true
   } else {
     ui.quit()
@@ -96,13 +96,14 @@ fn quit_dialog(edit state: App) {
   })
 }
 
-fn job_site(state: App, current: Job) {
-  header(state, current)
+fn job_site(state: App, here: Size) {
+  current = state.week.sites[here].job
+  header(state, here)
   ui.canvas(height: :fixed(3), (edit frame) => sky.draw_forecast(edit frame, state.week))
   ui.row(() => {
     picture(state, current)
     ui.column(width: :fixed(26), () => {
-      if state.is_showing_bill { return panels.bill(current) }
+      if state.is_showing_bill() { return panels.bill(current) }
       panels.section(state.week, current, state.selected)
       panels.running_total(current)
     })
@@ -113,7 +114,7 @@ fn job_site(state: App, current: Job) {
   })
 }
 
-fn header(state: App, current: Job) {
+fn header(state: App, here: Size) {
   week = state.week
   day = if calendar.Turn.of(week.now) is some(turn) {
     calendar.day_name(turn)
@@ -121,10 +122,13 @@ fn header(state: App, current: Job) {
     "Week's end"
   }
 
-  number = week.settled.size + (if state.is_showing_bill { 0 } else { 1 })
   ui.row(gap: 3, padding: (1, 0), style: Style { reverse: true }, () => {
     ui.label("{day}, {calendar.working_hours_left(week.now).with_noun("hour", "hours")} left")
-    ui.label("Job {number}/{houses.all.size}: {current.house.name}", align: :center, width: :fill)
+    ui.label(
+      "Job {here + 1}/{houses.all.size}: {houses.all[here].name}",
+      align: :center,
+      width: :fill,
+    )
     ui.label("Earned {words.money(week.earnings())}")
   })
 }
@@ -135,7 +139,7 @@ fn picture(state: App, current: Job) {
   shown = Scene {
     job: current,
     now: state.week.now,
-    selected: if state.is_showing_bill { none } else { state.selected },
+    selected: if state.is_showing_bill() { none } else { state.selected },
     flow: state.report?.runoff else runoff.pour(current.roof, 0),
     sky: Sky(state.week, state.report?.rain else 0, ui.elapsed().ms() / frame_time.ms()),
   }

@@ -22,7 +22,7 @@ pub fn states_of_week(seed: u32) -> List<App> {
   var state = App(seed), rng = random.new(seed)
   var states: List<App> = [state]
   while state.shown_job() is not none {
-    if state.is_showing_bill {
+    if state.is_showing_bill() {
       state.close_bill()
     } else if rng.below(4) == 0 {
       state.order_lumber()
@@ -41,10 +41,10 @@ pub fn states_of_week(seed: u32) -> List<App> {
 // there.
 pub fn states_of_neglect(job_index: Size) -> List<App> {
   var state: App = states_of_week(if job_index == 4 { 7 } else { 1 })
-      .first_where(seen => seen.week.settled.size == job_index and not seen.is_showing_bill)
+      .first_where(seen => seen.week.settled().size == job_index and not seen.is_showing_bill())
     else panic("the crew reaches every house")
   var states: List<App> = [state]
-  while state.week.job is some(current) {
+  while state.week.job() is some(current) {
     worn = current.roof.sections.find_where(section => section.surface is :worn)
     state.take_turn(
       if worn is some(at) and not calendar.is_night(state.week.now) {
@@ -109,7 +109,7 @@ test "dusk brings a warning, and night stops the work" {
 
 test "a roof left open all week ruins a ceiling, which is announced once and billed" {
   var state = App(1), screens: List<Text> = [press(edit state, "s")]
-  while not state.is_showing_bill { screens.push(press(edit state, "w")) }
+  while not state.is_showing_bill() { screens.push(press(edit state, "w")) }
   expect screens.count(screen => screen.contains("Down comes the parlor ceiling.")) == 1
   expect press(edit state, "").contains("Your pay         -$400")
 }
@@ -168,7 +168,7 @@ test "each key makes its own move on the selected section, and a refused one cos
     current = seen.shown_job() else continue
     at = step % current.roof.sections.size
     var state = App { ..seen, selected: at }, expected = copy seen.week
-    if not seen.is_showing_bill {
+    if not seen.is_showing_bill() {
       match key {
         "s" => _ = expected.take_turn(:work(:strip, at))
         "m" => _ = expected.take_turn(:work(:mend, at))
@@ -204,7 +204,7 @@ test "each arrow picks the nearest section that way, around the farmhouse's dorm
     (left, [0, 0, 1, 2, 4, 4, 6, 6, 7, 8]),
   )
   arrival = states_of_week(1)
-      .first_where(state => state.week.settled.size == 2 and not state.is_showing_bill)
+      .first_where(state => state.week.settled().size == 2 and not state.is_showing_bill())
     else panic("the crew reaches the farmhouse")
   for from, target in targets {
     var state = App { ..arrival, selected: from }

@@ -1,7 +1,7 @@
 // Takes whichever legal move `choice` picks, after ordering any lumber that's needed.
 fn take_any_turn(edit week: Week, choice: Size) -> Report {
   week.order_lumber() catch _ {}
-  current = week.job else panic("the week is over")
+  current = week.job() else panic("the week is over")
   var moves: List<Move> = [:wait]
   for at in 0..current.roof.sections.size {
     for task in Task.all {
@@ -16,7 +16,7 @@ fn take_any_turn(edit week: Week, choice: Size) -> Report {
 
 test "a busy crew meets the same rain as an idle one" (seed: u32, crew: u32) {
   var busy = Week(seed), idle = Week(seed), rng = random.new(crew)
-  while busy.job is not none {
+  while busy.job() is not none {
     shown = busy.odds(busy.now)
     rain = take_any_turn(edit busy, rng.below(1000)).rain
     expect rain == idle.take_turn(:wait).rain
@@ -26,13 +26,13 @@ test "a busy crew meets the same rain as an idle one" (seed: u32, crew: u32) {
 
 test "each house is settled once, in order, with all its rain counted" (seed: u32, crew: u32) {
   var week = Week(seed), rng = random.new(crew), fallen = 0
-  while week.job is some(current) {
+  while week.job() is some(current) {
     area = current.roof.sections.size
     fallen += area * take_any_turn(edit week, rng.below(1000)).rain
   }
 
-  expect week.settled.map(done => done.house) == houses.all[..week.settled.size]
-  expect week.settled.sum(done => done.gutter + done.ceilings.sum(each => each.water)) == fallen
+  expect week.settled().map(done => done.house) == houses.all[..week.settled().size]
+  expect week.settled().sum(done => done.gutter + done.ceilings.sum(each => each.water)) == fallen
 }
 
 test "nobody works at night" {
@@ -48,13 +48,13 @@ test "an unfinished job is settled after Sunday night, with no bonus" {
   _ = week.take_turn(:work(:strip, 2))
   _ = week.take_turn(:work(:shingle, 2))
   expect week.earnings() == 0
-  while week.job is not none { _ = week.take_turn(:wait) }
-  expect week.now == turns_per_week and week.settled.size == 1 and week.earnings() == 200
+  while week.job() is not none { _ = week.take_turn(:wait) }
+  expect week.now == turns_per_week and week.settled().size == 1 and week.earnings() == 200
 }
 
 // A crew that gets through the houses, but strips ahead and leaves sections open on the way.
 pub fn hasty_move(week: Week, edit rng: random.Rng) -> Move {
-  current = week.job else panic("the week is over")
+  current = week.job() else panic("the week is over")
   if calendar.is_night(week.now) { return :wait }
   var places = List.filled_by(current.roof.sections.size, at => Size(at))
   rng.shuffle(edit places)
@@ -74,8 +74,8 @@ fn play_keeping_books(seed: u32) -> Week {
   var week = Week(seed), rng = random.new(seed), books = 0
   for index, house in houses.all {
     var water = List.filled(house.rooms.size, 0), left = house.layout().size, pay = 0
-    while week.settled.size == index {
-      current = week.job else return week
+    while week.settled().size == index {
+      current = week.job() else return week
       expect current.house == house and week.earnings() == books
       rot = current.roof.sections.count(section => section.visible_boards() == some(:rotten))
       if rot > 0 and week.now <= 84 and rng.below(2) == 0 {
@@ -86,7 +86,7 @@ fn play_keeping_books(seed: u32) -> Week {
       report = week.take_turn(hasty_move(week, edit rng))
       if report.move is :work(:shingle, _) { (pay, left) = (pay + 200, left - 1) }
       for at, place in house.layout() { water[place.column] += report.runoff.leaked[at] }
-      expect (week.settled.size > index) == (left == 0 or week.now == 91)
+      expect (week.settled().size > index) == (left == 0 or week.now == 91)
     }
 
     if left == 0 { pay += house.bonus }
@@ -95,10 +95,10 @@ fn play_keeping_books(seed: u32) -> Week {
     }
 
     books += pay
-    expect week.settled[index].bill().total() == pay and week.earnings() == books
+    expect week.settled()[index].bill().total() == pay and week.earnings() == books
   }
 
-  expect week.job is none
+  expect week.job() is none
   week
 }
 
@@ -106,7 +106,7 @@ test "the week's pay matches books that are kept by hand" {
   weeks = List.filled_by(40, seed => play_keeping_books(u32(seed)))
 
   // Between them, these weeks have every kind of bill.
-  jobs = weeks.flat_map(week => week.settled)
+  jobs = weeks.flat_map(week => week.settled())
   expect jobs.any(done => done.bill().lumber > 0) and jobs.any(done => done.bill().total() < 0)
   expect jobs.any(done => not done.roof.is_finished())
   expect jobs.any(done => done.house == houses.all[3] and done.roof.is_finished())
@@ -117,8 +117,14 @@ test "the week's pay matches books that are kept by hand" {
 // to work on `at`, that section's rot and this turn's rain stay as they are.
 pub fn with_secrets(take week: Week, has_rot: [Bool], is_wet: [Bool], at: Size?) -> Week {
   week.seed +%= 1
-  if edit week.job is some(current) { job.hide_rot(edit current, at, has_rot) }
-  for edit done in week.settled { job.hide_rot(edit done, none, has_rot) }
+  for house in 0..week.sites.size {
+    job.hide_rot(
+      edit week.sites[house].job,
+      if week.crew_at == some(house) { at } else { none },
+      has_rot,
+    )
+  }
+
   weather.load_dice(edit week.weather, if at is none { none } else { week.now }, is_wet)
   week
 }
@@ -127,7 +133,7 @@ pub fn with_secrets(take week: Week, has_rot: [Bool], is_wet: [Bool], at: Size?)
 fn survey(seed: u32) -> List<roof.Condition> {
   var found = List<roof.Condition>()
   for index in 0..houses.all.size {
-    var current = nth_job(seed, index) else panic("there's a job for each house")
+    var current = nth_job(seed, index)
     for at in 0..current.roof.sections.size {
       sags = current.roof.sections[at].sags
       current.work(:strip, at, 0)

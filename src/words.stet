@@ -136,7 +136,7 @@ pub fn narration(state: App, current: Job) -> List<Run> {
     Run { text: "" }
   }
 
-  if state.is_showing_bill { return [headline] }
+  if state.is_showing_bill() { return [headline] }
   if state.report is none and state.notice is none and not is_dusk(game.now) {
     return current.house.story.lines().map(line => Run { text: line })
   }

@@ -1,8 +1,8 @@
 import ./view
 
 fn expect_warning_just_at_dusk(state: App) {
-  current = state.week.job else return
-  if state.is_showing_bill { return }
+  current = state.week.job() else return
+  if state.is_showing_bill() { return }
 
   now = state.week.now
   screen = view.screen_of(state)
@@ -21,7 +21,7 @@ test "the warning at dusk gives tonight's chance and the open sections, and no o
   for state in view.states_of_week(u32(each(0..12))) {
     expect_warning_just_at_dusk(state)
     now = state.week.now
-    if now % 13 != 11 or state.week.job is none { continue }
+    if now % 13 != 11 or state.week.job() is none { continue }
     if state.week.odds(now + 1).chance != state.week.odds(now).chance { telling_dusks += 1 }
   }
 
@@ -31,7 +31,7 @@ test "the warning at dusk gives tonight's chance and the open sections, and no o
 test "on any house, no key takes the warning away until the last hour has been spent" {
   set_time_limit(120s)
   for seen in view.states_of_neglect(each(0..4)) {
-    current = seen.week.job else continue
+    current = seen.week.job() else continue
     if seen.week.now % 13 != 11 { continue }
     for at in 0..current.roof.sections.size {
       for keys in ["s", "m", "n", "t", "w", "o", "oo", "om", "o?\r", "o\x1b[A"] {
@@ -45,11 +45,11 @@ test "on any house, no key takes the warning away until the last hour has been s
 
 // Presses o, and compares what happens with what the screen had offered. True if lumber was bought.
 fn try_quote(state: App) -> Bool {
-  before = state.week.job else return false
+  before = state.week.job() else return false
   screen = view.screen_of(state)
   var ordered = copy state
   answer = view.press(edit ordered, "o")
-  after = ordered.week.job else panic("an order takes no time")
+  after = ordered.week.job() else panic("an order takes no time")
   expect not answer.contains("Press o")
   if after == before {
     expect not screen.contains("Press o")
@@ -196,7 +196,7 @@ test "the story names the ceilings that this turn brought down, and no others" {
     states = view.states_of_week(u32(seed))
     for step in 1..states.size {
       if states[step].week.now == states[step - 1].week.now { continue }
-      before = states[step - 1].week.job else panic("a turn is taken on a job")
+      before = states[step - 1].week.job() else panic("a turn is taken on a job")
       after = states[step].shown_job() else panic("its result is shown")
       fallen = after.ceilings.filter(
         ceiling => ceiling.water >= 6
