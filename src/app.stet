@@ -1,6 +1,7 @@
 // The state of the interface: which section is up, and what has just happened.
 import ./job { Job, OrderRefusal }
 import ./roof { Refusal, Roof, Task }
+import ./runoff { Runoff }
 import ./calendar { Time }
 import ./week { Move, Report, TooDark, Week }
 
@@ -34,6 +35,9 @@ pub fn App.shown_house(self) -> Size? { @bills.first() else @week.crew_at }
 
 pub fn App.shown_job(self) -> read Job? { @week.sites[try @shown_house()].job }
 
+// Where the last turn's rain went on that house, if it fell there.
+pub fn App.runoff_at(self, house: Size) -> Runoff? { (try @report).runoffs[house] }
+
 pub fn App.work(edit self, task: Task) { @take_turn(:work(task, @selected)) }
 
 pub fn App.take_turn(edit self, move: Move) {
@@ -51,7 +55,7 @@ pub fn App.take_turn(edit self, move: Move) {
   }
 
   // The turn that's reported is the one that was asked for.
-  claim if @notice is none { @report is some(report) and report.move == move }
+  claim if @notice is none { @report is some(report) and report.move == some(move) }
 
   stages = @week.sites.map(site => site.stage)
   @report = @week.take_turn(move) catch e {

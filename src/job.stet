@@ -1,4 +1,4 @@
-// One house from the crew's arrival to its bill: the roof, the water that got in, and the money.
+// One house from its old shingles to its bill: the roof, the water that got in, and the money.
 import random
 import ./calendar { Time, Turn }
 import ./houses { Dollars, House, Room }
@@ -171,6 +171,14 @@ pub spec fn Job.is_after_flow(self, before: Job, flow: Runoff) -> Bool {
       ceiling.water
         == before.ceilings[column].water + leaked_into(column, @roof.sections, flow.leaked)
     }
+}
+
+// True if this job is `before`, once `rain` has fallen on the whole roof and run down it as `flow`.
+pub spec fn Job.is_after_rain(self, before: Job, rain: Int, flow: Runoff) -> Bool {
+  flow.follows_slopes(@roof, rain)
+    and @is_after_flow(before, flow)
+    and @fallen == before.fallen + rain * before.roof.sections.size
+    and (@house, @lumber_cost) == (before.house, before.lumber_cost)
 }
 
 pub fn Job.rain_on(edit self, rain: Rain) -> Runoff {

@@ -55,7 +55,8 @@ fn expected_label(section: Section, now: Int) -> Text? {
 
 test "the picture shows each section's state, its drain and its water, and each room's" {
   for state in view.states_of_week(each(1, 2, 3)) {
-    current = state.shown_job() else continue
+    here = state.shown_house() else continue
+    current = state.week.sites[here].job
     screen = view.screen_of(state)
     plan = current.house.plan
     (left, top) = ((54 - 10 * plan[0].size) / 2, 15 - 3 * plan.size)
@@ -77,7 +78,7 @@ test "the picture shows each section's state, its drain and its water, and each 
 
       mark = plan[section.place.row][section.place.column]
       arrow = if mark == '/' { "↙" } else if mark == '\\' { "↘" } else { "↓" }
-      reached = state.report.map(report => report.runoff.reached[at]) else 0
+      reached = state.report.map(report => report.runoffs[here]?.reached[at] else 0) else 0
       drain: Text = if reached == 0 {
         arrow
       } else if section.surface is :open {

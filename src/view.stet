@@ -4,7 +4,6 @@ import extra/tui { Run, Style }
 import ./app { App }
 import ./calendar
 import ./houses
-import ./job { Job }
 import ./pages
 import ./panels
 import ./runoff
@@ -101,7 +100,7 @@ fn job_site(state: App, here: Size) {
   header(state, here)
   ui.canvas(height: :fixed(3), (edit frame) => sky.draw_forecast(edit frame, state.week))
   ui.row(() => {
-    picture(state, current)
+    picture(state, here)
     ui.column(width: :fixed(26), () => {
       if state.is_showing_bill() { return panels.bill(current) }
       panels.section(state.week, current, state.selected)
@@ -110,7 +109,7 @@ fn job_site(state: App, here: Size) {
   })
 
   ui.column(height: :fixed(3), () => {
-    for line in words.narration(state, current) { ui.label(line.text, style: line.style) }
+    for line in words.narration(state, here) { ui.label(line.text, style: line.style) }
   })
 }
 
@@ -133,14 +132,16 @@ fn header(state: App, here: Size) {
   })
 }
 
-fn picture(state: App, current: Job) {
+fn picture(state: App, here: Size) {
+  current = state.week.sites[here].job
+
   // The timer's only job is to make the view run again.
   _ = ui.every("animation", frame_time)
   shown = Scene {
     job: current,
     now: state.week.now,
     selected: if state.is_showing_bill() { none } else { state.selected },
-    flow: state.report?.runoff else runoff.pour(current.roof, 0),
+    flow: state.runoff_at(here) else runoff.pour(current.roof, 0),
     sky: Sky(state.week, state.report?.rain else 0, ui.elapsed().ms() / frame_time.ms()),
   }
 

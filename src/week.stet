@@ -9,22 +9,27 @@ import ./weather { Odds, Rain, Weather }
 
 pub type Move = work(Task, Size) | wait
 
-// What happened in one turn. The work comes first, and then the rain.
-pub data Report { turn: Turn, move: Move, rain: Rain, runoff: Runoff }
+// What happened in one turn. The work comes first, and then the rain. There's no `move` if the turn
+// was a drive. `runoffs` has an entry for each house, which is none unless its job was under way.
+pub data Report { turn: Turn, move: Move?, rain: Rain, runoffs: List<Runoff?> }
 
 pub type TooDark {}
+
+pub type DriveRefusal = already_settled | already_there | too_dark | last_hour
 
 pub type Stage = unstarted | started | settled
 
 pub data Site { job: Job, stage: Stage = :unstarted }
 
 // There's a site for each house, and `crew_at` is none once the week is over. `weather` is private,
-// so the screen sees only the odds.
+// so the screen sees only the odds. Driving is free from the week's start, and from each bill,
+// until the next turn.
 pub type Week {
   pub readonly seed: u32,
   pub readonly now: Time = 0,
   pub readonly sites: List<Site>,
   pub readonly crew_at: Size? = 0,
+  pub readonly is_drive_free: Bool = true,
   weather: Weather,
 }
   // Each house has one job, so none is paid for twice.
@@ -71,7 +76,7 @@ pub type Week {
   }
 
 pub fn Week.new(seed: u32) -> Week {
-  claim result.now == 0 and result.crew_at == some(0)
+  claim result.now == 0 and result.crew_at == some(0) and result.is_drive_free
   claim result.seed == seed and result.weather == Weather(seed)
   claim every at, site in result.sites {
     site.stage is :unstarted and site.job == nth_job(seed, at)
@@ -129,6 +134,34 @@ pub fn Week.order_lumber(edit self) {
   @sites[here].job.order_lumber(@now)
 }
 
+// True if this site is `before` after a turn in which nobody worked on it. The rule is the same
+// wherever the crew is.
+spec fn Site.is_after_idle_turn(self, before: Site, rain: Int, flow: Runoff?) -> Bool {
+  if before.stage is :started {
+    @stage is not :unstarted
+      and @job.roof == before.job.roof
+      and flow is some(water)
+      and @job.is_after_rain(before.job, rain, water)
+  } else {
+    self == before and flow is none
+  }
+}
+
+fn rain_on_started(edit sites: List<Site>, rain: Rain) -> List<Runoff?> {
+  claim sites.size == (old sites).size and result.size == sites.size
+  claim every at, was in old sites {
+    sites[at].stage == was.stage and sites[at].is_after_idle_turn(was, rain, result[at])
+  }
+
+  var runoffs = List<Runoff?>()
+  for at in 0..sites.size {
+    runoffs.push(if sites[at].stage is :started { sites[at].job.rain_on(rain) } else { none })
+  }
+
+  runoffs
+}
+
+// Spends a turn at the crew's house.
 pub fn Week.take_turn(edit self, move: Move) -> Report {
   claim if fails { self == old self }
 
@@ -143,17 +176,15 @@ pub fn Week.take_turn(edit self, move: Move) -> Report {
   // The work is done first, and the rain then runs over the roof as the work left it.
   claim if succeeds and (old @crew_at) is some(here) {
     (before, after) = ((old @sites)[here].job, @sites[here].job)
-    after.fallen == before.fallen + result.rain * before.roof.sections.size
-      and after.lumber_cost == before.lumber_cost
-      and result.runoff.follows_slopes(after.roof, result.rain)
-      and after.is_after_flow(before, result.runoff)
+    result.runoffs[here] is some(flow)
+      and after.is_after_rain(before, result.rain, flow)
       and match move {
         :wait => after.roof == before.roof
         :work(task, at) => after.roof.is_after_work(before.roof, task, at)
       }
   }
 
-  claim if succeeds { result.turn == old @now and result.move == move }
+  claim if succeeds { result.turn == old @now and result.move == some(move) }
 
   // Whatever the move, it takes one turn, and meets the rain that was drawn for that turn.
   claim if succeeds {
@@ -165,14 +196,23 @@ pub fn Week.take_turn(edit self, move: Move) -> Report {
     result.rain == weather.outcome((old self).odds(old @now), @weather.roll(old @now))
   }
 
-  // The turn starts the crew's house, and changes no other.
+  // The turn starts the crew's house, and the same rain falls on each other one that's under way.
   claim if succeeds {
-    every at, was in old @sites {
+    result.runoffs.size == @sites.size and every at, was in old @sites {
       if (old @crew_at) == some(at) {
         @sites[at].stage is not :unstarted
       } else {
-        @sites[at] == was
+        @sites[at].is_after_idle_turn(was, result.rain, result.runoffs[at])
       }
+    }
+  }
+
+  // The crew stays until its house is settled. Then it moves on, and may drive for free.
+  claim if succeeds and (old @crew_at) is some(here) {
+    if @sites[here].stage is :settled {
+      @is_drive_free and @crew_at == next_house(@sites, @now)
+    } else {
+      not @is_drive_free and @crew_at == some(here)
     }
   }
 
@@ -184,18 +224,116 @@ pub fn Week.take_turn(edit self, move: Move) -> Report {
 
   @sites[here].stage = :started
   rain = @weather.rain(@now)
-  report = Report { turn: @now, move, rain, runoff: @sites[here].job.rain_on(rain) }
+  report = Report { turn: @now, move, rain, runoffs: rain_on_started(edit @sites, rain) }
   @now += 1
-  if @sites[here].job.roof.is_finished() or @now == turns_per_week {
-    @sites[here].stage = :settled
-    @crew_at = next_house(@sites, @now)
-  }
+  @sites =
+    @sites.map(site => if site.is_due(@now) { Site { ..site, stage: :settled } } else { site })
+  @is_drive_free = @sites[here].stage is :settled
+  if @is_drive_free { @crew_at = next_house(@sites, @now) }
 
   report
 }
 
+fn Site.is_due(self, now: Time) -> Bool {
+  @stage is :started and (@job.roof.is_finished() or now == turns_per_week)
+}
+
 // Where the crew goes after a bill, or none if that ends the week.
 fn next_house(sites: [Site], now: Time) -> Size? {
+  // It's the lowest that's started, or else the lowest that's unstarted, if there's time to work.
+  spec wanted = if sites.any(site => site.stage is :started) { Stage.started } else { :unstarted }
+  claim if result is some(next) {
+    next < sites.size
+      and sites[next].stage == wanted
+      and every at in 0..next { sites[at].stage != wanted }
+  }
+
+  claim (result is none) == every site in sites {
+    site.stage is :settled or (site.stage is :unstarted and now >= 90)
+  }
+
+  if sites.find_where(site => site.stage is :started) is some(at) { return at }
   if calendar.working_hours_left(now) == 0 { return none }
   sites.find_where(site => site.stage is :unstarted)
+}
+
+// True if that reason stands in the way of a drive to `to`. Turn 89 is 6pm on Sunday.
+pub spec fn Week.is_drive_blocked_by(self, reason: DriveRefusal, to: Int) -> Bool {
+  match reason {
+    :already_settled => @sites.get(to) is some(site) and site.stage is :settled
+    :already_there => @crew_at is some(here) and here == to
+    :too_dark => not @is_drive_free and calendar.is_morning(@now + 1)
+    :last_hour => not @is_drive_free and @now == 89
+  }
+}
+
+pub spec fn Week.allows_drive(self, to: Int) -> Bool {
+  not @is_drive_blocked_by(:already_settled, to)
+    and not @is_drive_blocked_by(:already_there, to)
+    and not @is_drive_blocked_by(:too_dark, to)
+    and not @is_drive_blocked_by(:last_hour, to)
+}
+
+// Says why the hour rules out a drive to any house, or returns none if it doesn't.
+pub fn Week.curfew(self) -> DriveRefusal? {
+  if @is_drive_free { return none }
+  if calendar.is_night(@now) { return :too_dark }
+  if calendar.working_hours_left(@now) == 1 { :last_hour } else { none }
+}
+
+// Says why the crew can't drive there now, or returns none if it can.
+pub fn Week.drive_refusal(self, to: Size) -> DriveRefusal? {
+  require to < @sites.size
+
+  claim (result is none) == @allows_drive(to)
+  claim if result is some(reason) { @is_drive_blocked_by(reason, to) }
+
+  if @sites[to].stage is :settled { return :already_settled }
+  if @crew_at == some(to) { return :already_there }
+  @curfew()
+}
+
+// Returns the hour that the drive took, or none if it was free.
+pub fn Week.drive(edit self, to: Size) -> Report? {
+  require to < @sites.size
+
+  claim succeeds == (old self).allows_drive(to)
+  claim if fails { self == old self }
+  claim if succeeds {
+    @crew_at == some(to) and @is_drive_free == old @is_drive_free
+  }
+
+  // A free drive moves the crew, and does nothing else.
+  claim if succeeds { (result is none) == @is_drive_free }
+  claim if succeeds and result is none { self == Week { ..old self, crew_at: to } }
+
+  // Any other takes one turn, and meets the rain that was drawn for that turn.
+  claim if succeeds and result is some(report) {
+    @now == old @now + 1
+      and report.turn == old @now
+      and report.move is none
+      and report.rain == (old @weather).rain(old @now)
+      and report.rain == weather.outcome((old self).odds(old @now), @weather.roll(old @now))
+  }
+
+  // That rain falls on each house that's under way, and no house is started or settled.
+  claim if succeeds and result is some(report) {
+    report.runoffs.size == @sites.size and every at, was in old @sites {
+      @sites[at].stage == was.stage
+        and @sites[at].is_after_idle_turn(was, report.rain, report.runoffs[at])
+    }
+  }
+
+  // No drive changes any roof, or the rot under it.
+  claim every at, was in old @sites { @sites[at].job.roof == was.job.roof }
+
+  if @crew_at is none { panic("the week is over") }
+  if @drive_refusal(to) is some(reason) { fail reason }
+  @crew_at = to
+  if @is_drive_free { return none }
+
+  rain = @weather.rain(@now)
+  report = Report { turn: @now, move: none, rain, runoffs: rain_on_started(edit @sites, rain) }
+  @now += 1
+  report
 }

@@ -84,8 +84,9 @@ fn play_keeping_books(seed: u32) -> Week {
       }
 
       report = week.take_turn(hasty_move(week, edit rng))
-      if report.move is :work(:shingle, _) { (pay, left) = (pay + 200, left - 1) }
-      for at, place in house.layout() { water[place.column] += report.runoff.leaked[at] }
+      if report.move is some(:work(:shingle, _)) { (pay, left) = (pay + 200, left - 1) }
+      flow = report.runoffs[index] else panic("it rains on the crew's house")
+      for at, place in house.layout() { water[place.column] += flow.leaked[at] }
       expect (week.settled().size > index) == (left == 0 or week.now == 91)
     }
 

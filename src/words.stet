@@ -6,6 +6,7 @@ import ./houses { Dollars }
 import ./job { Job, ceiling_limit }
 import ./palette
 import ./roof { Refusal, Section }
+import ./runoff { Runoff }
 import ./week { Move, Report, Week }
 
 pub fn money(amount: Dollars) -> Text {
@@ -66,9 +67,9 @@ fn deed(move: Move, current: Job) -> Str {
 }
 
 // The rooms whose ceilings gave way in this turn.
-fn newly_ruined(report: Report, current: Job) -> List<Text> {
+fn newly_ruined(flow: Runoff, current: Job) -> List<Text> {
   var before = copy current.ceilings, names = List<Text>()
-  for at, amount in report.runoff.leaked {
+  for at, amount in flow.leaked {
     before[current.roof.sections[at].place.column].water -= amount
   }
 
@@ -81,20 +82,24 @@ fn newly_ruined(report: Report, current: Job) -> List<Text> {
   names
 }
 
-fn report_line(report: Report, current: Job) -> Run {
+fn report_line(report: Report, game: Week, here: Size) -> Run {
+  current = game.sites[here].job
   opening = if calendar.is_night(report.turn) {
     "The night passes."
+  } else if report.move is some(move) {
+    deed(move, current)
   } else {
-    deed(report.move, current)
+    "Dad drives you over."
   }
 
-  leaked = report.runoff.leaked.sum()
   if report.rain == 0 { return Run { text: "{opening} It stays dry." } }
+  flow = report.runoffs[here] else return Run { text: "{opening} It rains, but none gets in here." }
+  leaked = flow.leaked.sum()
   if leaked == 0 {
     return Run { text: "{opening} It rains, and the gutters take it all.", style: palette.good }
   }
 
-  damage: Text = match newly_ruined(report, current) {
+  damage: Text = match newly_ruined(flow, current) {
     [] => ""
     [name] => " Down comes the {name} ceiling."
     names => " Down come {names.size} ceilings."
@@ -128,10 +133,11 @@ fn quote_line(cost: Dollars, due: Turn) -> Run {
 }
 
 // The lines below the picture, where there's room for three.
-pub fn narration(state: App, current: Job) -> List<Run> {
+pub fn narration(state: App, here: Size) -> List<Run> {
   game = state.week
+  current = game.sites[here].job
   headline = if state.report is some(report) {
-    report_line(report, current)
+    report_line(report, game, here)
   } else {
     Run { text: "" }
   }

@@ -89,12 +89,13 @@ test "on any house, at any hour, there's a true quote just when an order would b
 test "the story of each turn says what was found, whether it rained and how much came in" {
   for state in view.states_of_week(each(1, 2, 3)) {
     report = state.report else continue
-    leaked = report.runoff.leaked.sum()
+    here = state.shown_house() else panic("a report is shown on a job")
+    leaked = report.runoffs[here]?.leaked.sum() else 0
     story = view.screen_of(state).lines()[20]
     expect story.contains("It stays dry.") == (report.rain == 0)
     expect story.contains("the gutters take it all") == (report.rain > 0 and leaked == 0)
     expect story.contains("Rain! {leaked} unit") == (leaked > 0)
-    if report.move is :work(:strip, at) and state.shown_job() is some(current) {
+    if report.move is some(:work(:strip, at)) and state.shown_job() is some(current) {
       is_sound = current.roof.sections[at].visible_boards() == some(:sound)
       expect story.contains("it: sound.") == is_sound and story.contains("it: rot!") == not is_sound
     }

@@ -1,0 +1,196 @@
+// Crews that drive between the houses, checked against the ticket's rules.
+import random
+import ./calendar
+import ./houses
+import ./runoff
+import ./week { Stage, Week }
+
+fn after_waiting(take game: Week, turns: Int) -> Week {
+  for _ in 0..turns { _ = game.take_turn(:wait) }
+  game
+}
+
+test "a drive is free until the first turn, and then takes an hour and starts no house" {
+  var game = Week(1)
+  expect game.drive(3) is none and game.drive(4) is none and game.now == 0
+  _ = game.take_turn(:wait)
+  expect game.drive(0) is not none and game.drive(1) is not none and game.now == 3
+  expect game.sites.map(site => site.stage is :started) == [false, false, false, false, true]
+}
+
+test "a drive is refused at night, at 6pm on Sunday and to the crew's own house" {
+  expect Week(1).drive_refusal(0) == some(:already_there)
+  for now in 1..91 {
+    expect after_waiting(Week(1), now).drive_refusal(1)
+      == if now % 13 == 12 { some(:too_dark) } else if now == 89 { some(:last_hour) } else { none }
+  }
+}
+
+// Week 7's cottage has no rot. The crew does all of it but the last shingles, and waits until then.
+fn cottage_finished_at(take game: Week, turn: Int) -> Week {
+  for at in reverse 0..4 {
+    _ = game.take_turn(:work(:strip, at))
+    if at == 0 { game = after_waiting(game, turn - game.now) }
+    _ = game.take_turn(:work(:shingle, at))
+  }
+
+  game
+}
+
+test "after a bill, a drive is free even at night or at 6pm on Sunday, but not to that house" {
+  turn = each(11, 88)
+  var game = cottage_finished_at(Week(7), turn)
+  expect game.crew_at == some(1) and game.drive(0) fails :already_settled
+  expect game.drive(3) is none and game.now == turn + 1
+}
+
+test "a job that's finished in Sunday's last hour ends the week, unless another is under way" {
+  expect cottage_finished_at(Week(7), 89).crew_at is none
+
+  var game = Week(7)
+  _ = game.drive(2)
+  _ = game.take_turn(:wait)
+  _ = game.drive(0)
+  game = cottage_finished_at(game, 89)
+  expect game.crew_at == some(2) and game.now == 90
+
+  // The crew may spend the night at a new house, which that starts.
+  _ = game.drive(4)
+  game = after_waiting(game, 1)
+  expect game.crew_at is none
+  expect game.settled().map(done => done.house) == [houses.all[0], houses.all[2], houses.all[4]]
+}
+
+// A hasty turn, or now and then a try at a drive, and any order that's called for.
+fn roam(edit game: Week, edit rng: random.Rng) {
+  game.order_lumber() catch _ {}
+  if rng.below(6) == 0 {
+    _ = game.drive(rng.below(5)) catch _ { none }
+  } else {
+    _ = game.take_turn(week.hasty_move(game, edit rng))
+  }
+}
+
+test "a roof that's left gets just the rain that it would with the crew waiting there" (
+  seed: u32,
+  leaves_at: calendar.Turn,
+) {
+  var away = Week(seed), rng = random.new(seed)
+  while away.crew_at is not none and away.now < leaves_at { roam(edit away, edit rng) }
+  left = away.crew_at else return
+  if away.sites[left].stage is :unstarted { return }
+
+  var waiting = copy away
+  while away.crew_at is not none {
+    if away.crew_at == some(left) {
+      _ = away.drive(rng.below(5)) catch _ { away.take_turn(:wait) }
+    } else {
+      roam(edit away, edit rng)
+    }
+
+    waiting = after_waiting(waiting, away.now - waiting.now)
+    expect away.sites[left] == waiting.sites[left]
+  }
+}
+
+// A slow model of one house's books, which never asks for a bill.
+data Ledger { stage: Stage = :unstarted, water: List<Int>, left: Int, pay: Int = 0 }
+
+fn Ledger.settle(edit self, house: houses.House) {
+  @stage = :settled
+  if @left == 0 { @pay += house.bonus }
+  for column, room in house.rooms {
+    if @water[column] >= 6 { @pay -= room.ceiling_cost }
+  }
+}
+
+// The rain comes from a crew that never leaves the cottage, and the rot from the week's start.
+fn roam_keeping_books(seed: u32) -> Week {
+  var game = Week(seed), idle = Week(seed), rng = random.new(seed)
+  var crew: Size? = 0, is_free = true
+  var books = houses.all.map(house => {
+    Ledger { water: List.filled(house.rooms.size, 0), left: house.layout().size }
+  })
+
+  while crew is some(here) {
+    expect game.crew_at == crew and game.now == idle.now
+    rot = game.sites[here].job.roof.sections.count(each => each.visible_boards() == some(:rotten))
+    if rot > 0 and game.now <= 84 and rng.below(2) == 0 {
+      game.order_lumber()
+      books[here].pay -= 60 + 20 * rot
+    }
+
+    if rng.below(if is_free { 2 } else { 6 }) == 0 {
+      (before, to) = (copy game, Size(rng.below(5)))
+      is_hour_fit = is_free or (game.now % 13 != 12 and game.now != 89)
+      is_allowed = is_hour_fit and to != here and books[to].stage is not :settled
+      _ = game.drive(to) catch _ {
+        expect not is_allowed and game == before
+        continue
+      }
+
+      expect is_allowed
+      crew = to
+      if is_free { continue }
+    } else {
+      move = week.hasty_move(game, edit rng)
+      _ = game.take_turn(move)
+      books[here].stage = :started
+      if move is :work(:shingle, _) {
+        books[here].pay += 200
+        books[here].left -= 1
+      }
+
+      if move is :work(:strip, at) {
+        var fresh = copy idle.sites[here].job
+        fresh.work(:strip, at, 0)
+        expect game.sites[here].job.roof.sections[at] == fresh.roof.sections[at]
+      }
+    }
+
+    rain = idle.take_turn(:wait).rain
+    is_free = false
+    for index, site in game.sites {
+      if books[index].stage is not :started { continue }
+      for at, amount in runoff.follow_drops(site.job.roof, rain).leaked {
+        books[index].water[site.job.roof.sections[at].place.column] += amount
+      }
+
+      if books[index].left == 0 or idle.now == 91 {
+        books[index].settle(houses.all[index])
+        is_free = true
+      }
+    }
+
+    if is_free {
+      crew = books.find_where(book => book.stage is :started)
+      if crew is none and idle.now < 90 {
+        crew = books.find_where(book => book.stage is :unstarted)
+      }
+    }
+
+    for index, site in game.sites {
+      expect site.stage == books[index].stage
+      expect site.job.ceilings.map(ceiling => ceiling.water) == books[index].water
+      if site.stage is :settled { expect site.job.bill().total() == books[index].pay }
+    }
+
+    expect game.earnings() == books.filter(book => book.stage is :settled).sum(book => book.pay)
+  }
+
+  expect game.crew_at is none and books.all(book => book.stage is not :started)
+  game
+}
+
+test "in any order, each started house pays once, as books that are kept by hand say" {
+  set_time_limit(120s)
+  weeks = List.filled_by(300, seed => roam_keeping_books(u32(seed)))
+
+  // Between them, these weeks finish each house, skip each, and end with several unfinished.
+  for at in 0..houses.all.size {
+    expect weeks.any(game => game.sites[at].job.roof.is_finished())
+    expect weeks.any(game => game.sites[at].stage is :unstarted)
+  }
+
+  expect weeks.any(game => game.settled().count(done => not done.roof.is_finished()) > 2)
+}
