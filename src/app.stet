@@ -3,10 +3,15 @@ import ./job { Job, OrderRefusal }
 import ./roof { Refusal, Roof, Task }
 import ./runoff { Runoff }
 import ./calendar { Time }
-import ./week { Move, Report, TooDark, Week }
+import ./week { DriveRefusal, Move, Report, TooDark, Week }
 
 // The answer to a key that took no time.
-pub type Notice = refused(Refusal) | too_dark | ordered | not_ordered(OrderRefusal)
+pub type Notice =
+  | refused(Refusal)
+  | too_dark
+  | ordered
+  | not_ordered(OrderRefusal)
+  | not_driven(DriveRefusal)
 
 pub type Direction = up | down | left | right
 
@@ -18,6 +23,7 @@ pub data App {
   notice: Notice? = none,
   // The houses whose bills are still to be closed. The first is on the screen.
   bills: List<Size> = [],
+  is_showing_board: Bool = false,
   is_showing_rules: Bool = false,
   is_confirming_quit: Bool = false,
 }
@@ -92,6 +98,26 @@ pub fn App.order_lumber(edit self) {
 
   @notice = :ordered
   @week.order_lumber() catch reason { @notice = :not_ordered(reason) }
+}
+
+pub fn App.drive(edit self, to: Size) {
+  require to < @week.sites.size
+
+  // The crew gets there, or else the player is told truly why not, and it costs nothing.
+  claim match @notice {
+    none => @week.crew_at == some(to)
+    some(:not_driven(reason)) => @week == old @week and @week.is_drive_blocked_by(reason, to)
+    else => false
+  }
+
+  @is_showing_board = false
+  @report = @week.drive(to) catch reason {
+    @notice = :not_driven(reason)
+    return
+  }
+
+  @notice = none
+  @bring_up_section()
 }
 
 pub fn App.close_bill(edit self) {

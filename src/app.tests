@@ -56,15 +56,20 @@ test "following the sections that come up leads to every house, where arrows rea
   expect visited.size == reached
 }
 
-test "after any move, the section that comes up is the one that the notes promise" (seed: u32) {
+test "after any move or drive, the section that comes up is the one that the notes promise" (
+  seed: u32,
+  drives: Bool,
+) {
   var app = App(seed), rng = random.new(seed)
   while app.week.job() is not none {
     app.order_lumber()
     move = week.hasty_move(app.week, edit rng)
+    to = rng.below(5)
+    is_driving = drives and rng.below(4) == 0 and app.week.drive_refusal(to) is none
     if move is :work(_, at) { app.selected = at }
-    app.take_turn(move)
+    if is_driving { app.drive(to) } else { app.take_turn(move) }
     current = app.week.job() else break
-    if move is :work(:strip | :mend, at) {
+    if not is_driving and move is :work(:strip | :mend, at) {
       expect app.selected == at
       continue
     }

@@ -4,6 +4,7 @@ import extra/tui { Run, Style }
 import ./app { App }
 import ./calendar
 import ./houses
+import ./job_board
 import ./pages
 import ./panels
 import ./runoff
@@ -46,8 +47,13 @@ fn board(edit state: App) {
       state.is_showing_rules = false
     }
   } else if state.shown_house() is some(here) {
-    job_site(state, here)
-    if not state.is_showing_bill() {
+    header(state, here)
+    ui.canvas(height: :fixed(3), (edit frame) => sky.draw_forecast(edit frame, state.week))
+    if state.is_showing_board { job_board.show(state.week, here) } else { job_site(state, here) }
+
+    if state.is_showing_board {
+      driving_keys(edit state)
+    } else if not state.is_showing_bill() {
       roofing_keys(edit state)
     } else if ui.is_pressed(:enter, help: "pack up the truck") {
       state.close_bill()
@@ -62,12 +68,18 @@ fn board(edit state: App) {
   key_line(state)
 }
 
-// `key_help` would list each arrow by its name, and there's no room for that.
+// `key_help` would list each arrow and number by itself, and there's no room for that.
 fn key_line(state: App) {
   is_paused = state.is_showing_rules or state.is_showing_bill() or state.is_confirming_quit
   ui.row(gap: 2, () => {
     if state.week.job() is not none and not is_paused {
-      ui.styled_text([Run { text: "←↑↓→ " }, Run { text: "pick", style: ui.theme().muted }])
+      (keys, help) = if state.is_showing_board {
+        ("1-5 ", "drive there")
+      } else {
+        ("←↑↓→ ", "pick")
+      }
+
+      ui.styled_text([Run { text: keys }, Run { text: help, style: ui.theme().muted }])
     }
 
     ui.key_help()
@@ -97,8 +109,6 @@ fn quit_dialog(edit state: App) {
 
 fn job_site(state: App, here: Size) {
   current = state.week.sites[here].job
-  header(state, here)
-  ui.canvas(height: :fixed(3), (edit frame) => sky.draw_forecast(edit frame, state.week))
   ui.row(() => {
     picture(state, here)
     ui.column(width: :fixed(26), () => {
@@ -155,9 +165,20 @@ fn roofing_keys(edit state: App) {
   if ui.is_pressed(:right) { state.move_selection(:right) }
   if ui.is_pressed(:char('s'), help: "strip") { state.work(:strip) }
   if ui.is_pressed(:char('m'), help: "mend") { state.work(:mend) }
-  if ui.is_pressed(:char('n'), help: "shingle") { state.work(:shingle) }
+  if ui.is_pressed(:char('n'), help: "nail") { state.work(:shingle) }
   if ui.is_pressed(:char('t'), help: "tarp") { state.work(:tarp) }
-  if ui.is_pressed(:char('o'), help: "order") { state.order_lumber() }
+  if ui.is_pressed(:char('o'), help: "buy") { state.order_lumber() }
   if ui.is_pressed(:char('w'), help: "wait") { state.take_turn(:wait) }
+  if ui.is_pressed(:char('d'), help: "go") { state.is_showing_board = true }
   if ui.is_pressed(:char('?'), help: "rules") { state.is_showing_rules = true }
+}
+
+fn driving_keys(edit state: App) {
+  for at, digit in "12345".char_list() {
+    if ui.is_pressed(:char(digit)) { state.drive(at) }
+  }
+
+  if ui.is_pressed(:char('d'), help: "close the board") or ui.is_pressed(:escape) {
+    state.is_showing_board = false
+  }
 }

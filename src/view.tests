@@ -36,6 +36,27 @@ pub fn states_of_week(seed: u32) -> List<App> {
   states
 }
 
+// The same for a crew that also tries a drive now and then, to any house.
+pub fn states_of_roaming(seed: u32) -> List<App> {
+  var state = App(seed), rng = random.new(seed)
+  var states: List<App> = [state]
+  while state.shown_job() is not none {
+    if state.is_showing_bill() {
+      state.close_bill()
+    } else {
+      match rng.below(8) {
+        0 => state.drive(rng.below(houses.all.size))
+        1 | 2 => state.order_lumber()
+        else => state.take_turn(hasty_move(state.week, edit rng))
+      }
+    }
+
+    states.push(state)
+  }
+
+  states
+}
+
 // The hasty crew reaches that job in week 1, strips the whole roof and does no more. These are the
 // states from its arrival to its bill. For the barn it's week 7, in which there's time to get
 // there.
@@ -74,13 +95,14 @@ test "the first screen has the job, the forecast and the keys" {
 }
 
 const roofing_line =
-  "←↑↓→ pick  s strip  m mend  n shingle  t tarp  o order  w wait  ? rules  q quit"
+  "←↑↓→ pick  s strip  m mend  n nail  t tarp  o buy  w wait  d go  ? rules  q quit"
 
 test "the line of keys has the arrows just while they pick a section" {
   (keys, line) = each(
     ("", roofing_line),
     ("w".repeat(12), roofing_line),
     ("?", "enter up the ladder  q quit"),
+    ("d", "1-5 drive there  d close the board  q quit"),
     ("sq", "y quit  n keep roofing"),
     ("sqn", roofing_line),
     ("w".repeat(91), "enter pack up the truck  q quit"),

@@ -7,7 +7,7 @@ import ./job { Job, ceiling_limit }
 import ./palette
 import ./roof { Refusal, Section }
 import ./runoff { Runoff }
-import ./week { Move, Report, Week }
+import ./week { DriveRefusal, Move, Report, Week }
 
 pub fn money(amount: Dollars) -> Text {
   "{if amount < 0 { "-" } else { "" }}${amount.abs().with_commas()}"
@@ -29,6 +29,13 @@ table refusal_text(reason: Refusal) -> Str {
   :unfinished_below   => "Shingles overlap from below. Finish the section that the arrow points to."
 }
 
+pub table drive_refusal_text(reason: DriveRefusal) -> Str {
+  :already_settled => "That house is settled, so there's nothing to drive there for."
+  :already_there   => "The crew is already at that house."
+  :too_dark        => "It's night, and too dark to drive."
+  :last_hour       => "It's too late to drive. This is the week's last hour."
+}
+
 fn night_hint(now: Time) -> Str {
   if calendar.working_hours_left(now) > 0 {
     "Press w to wait for morning."
@@ -46,6 +53,7 @@ fn notice_line(notice: Notice, now: Time) -> Run {
     :ordered => "The yard will have it here by {calendar.hour_name(job.delivery_time(now))}."
     :not_ordered(:no_rot_in_sight) => "Lumber is cut to fit, and you've uncovered no new rot."
     :not_ordered(:too_late) => "The yard has closed. It takes no orders after {last_order_time()}."
+    :not_driven(reason) => drive_refusal_text(reason)
   }
 
   Run { text, style: if notice is :ordered { palette.good } else { palette.caution } }
@@ -111,9 +119,9 @@ fn report_line(report: Report, game: Week, here: Size) -> Run {
   }
 }
 
-fn is_dusk(now: Time) -> Bool { calendar.is_night(now + 1) }
+pub fn is_dusk(now: Time) -> Bool { calendar.is_night(now + 1) }
 
-fn night_warning(game: Week, current: Job) -> Run {
+pub fn night_warning(game: Week, current: Job) -> Run {
   open = current.roof.count(:open).with_noun("section", "sections")
   chance = game.odds(game.now + 1).chance
   Run {
@@ -162,6 +170,10 @@ pub fn narration(state: App, here: Size) -> List<Run> {
   lines
 }
 
+pub fn lumber_status(due: Time, now: Time) -> Text {
+  if due <= now { "lumber is here" } else { "lumber by {calendar.hour_name(due)}" }
+}
+
 // What a section is like, and what it needs.
 pub fn condition(section: Section, now: Time) -> (Text, Text) {
   surface = match section.surface {
@@ -175,8 +187,7 @@ pub fn condition(section: Section, now: Time) -> (Text, Text) {
     none => "{job.rot_chance(section.sags)}% chance of rot"
     some(:sound) => "Sound boards"
     some(:rotten) => "Rot: needs lumber"
-    some(:ordered(due)) if due <= now => "Rot: lumber is here"
-    some(:ordered(due)) => "Rot: lumber by {calendar.hour_name(due)}"
+    some(:ordered(due)) => "Rot: {lumber_status(due, now)}"
   }
 
   (surface, boards)

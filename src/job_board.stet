@@ -1,0 +1,64 @@
+// The page where the player compares the houses, and picks one to drive to.
+import extra/term_ui as ui
+import ./calendar { Time }
+import ./palette
+import ./roof { Roof }
+import ./week { Site, Week }
+import ./words
+
+pub fn show(game: Week, here: Size) {
+  ui.panel("The job board", height: :fill, gap: 1, padding: (2, 0), () => {
+    for at, site in game.sites { entry(site, at + 1, at == here, game.now) }
+  })
+
+  current = game.sites[here].job
+  ui.column(height: :fixed(3), () => {
+    ui.label("The crew is at house {here + 1}: {current.house.name}.")
+    ui.label(fare(game))
+    if words.is_dusk(game.now) {
+      warning = words.night_warning(game, current)
+      ui.label(warning.text, style: warning.style)
+    }
+  })
+}
+
+fn entry(site: Site, number: Int, has_crew: Bool, now: Time) {
+  (house, covering) = (site.job.house, site.job.roof)
+  is_settled = site.stage is :settled
+  pay = words.money(site.job.bill().total())
+  var facts: List<Text> = [
+    "{words.money(house.bonus)} bonus",
+    "{covering.count(:shingled)} of {covering.sections.size} shingled",
+    "{covering.count(:open)} open",
+  ]
+
+  if first_delivery(covering) is some(due) { facts.push(words.lumber_status(due, now)) }
+  ui.column(() => {
+    ui.row(style: if is_settled { palette.faint } else { palette.strong }, () => {
+      ui.label("{number}  {house.name}{if has_crew { "  ← the crew" } else { "" }}", width: :fill)
+      ui.label(if is_settled { "settled for {pay}" } else { "{pay} so far" })
+    })
+
+    ui.label("   {facts.join(", ")}", style: if is_settled { palette.faint } else { palette.plain })
+  })
+}
+
+// When the earliest lumber for unmended rot comes, or came.
+fn first_delivery(covering: Roof) -> Time? {
+  covering.sections
+    .filter_map(section => if section.visible_boards() is some(:ordered(due)) {
+      some(due)
+    } else {
+      none
+    })
+    .min()
+}
+
+fn fare(game: Week) -> Str {
+  if game.curfew() is some(reason) { return words.drive_refusal_text(reason) }
+  if game.is_drive_free {
+    "Driving is free until you take a turn."
+  } else {
+    "Driving takes 1 hour, and that hour's rain falls."
+  }
+}
