@@ -1,4 +1,5 @@
 // The state of the interface: which section is up, and what has just happened.
+import ./houses { Dollars }
 import ./job { Job, OrderRefusal }
 import ./roof { Refusal, Roof, Task }
 import ./runoff { Runoff }
@@ -40,6 +41,12 @@ pub fn App.is_showing_bill(self) -> Bool { not @bills.is_empty() }
 pub fn App.shown_house(self) -> Size? { @bills.first() else @week.crew_at }
 
 pub fn App.shown_job(self) -> read Job? { @week.sites[try @shown_house()].job }
+
+// Sunday night can settle several houses at once. Each counts from when its bill is shown.
+pub fn App.earnings_shown(self) -> Dollars {
+  if @bills.is_empty() { return @week.earnings() }
+  @week.earnings() - @bills[1..].sum(at => @week.sites[at].job.bill().total())
+}
 
 // Where the last turn's rain went on that house, if it fell there.
 pub fn App.runoff_at(self, house: Size) -> Runoff? { (try @report).runoffs[house] }

@@ -3,28 +3,42 @@ import ./houses
 import ./view
 import ./words
 
-test "the books list each house's bill, and the week's pay is their sum" {
-  last = view.states_of_week(u32(each(1..9))).pop() else panic("a week has states")
+test "each started house shows one bill, and the books list them all and their sum" {
+  seed = u32(each(1..9))
+  states = if each(false, true) { view.states_of_roaming(seed) } else { view.states_of_week(seed) }
+  last = states.last() else panic("a week has states")
   books = view.screen_of(last).replace("│", "").words().list().join(" ")
-  var sum = 0
+  var sum = 0, listing = ""
   for index, house in houses.all {
-    pay = last.week.settled().get(index)?.bill().total() else 0
-    expect books.contains("{house.name} {words.money(pay)} ")
-    sum += pay
-
-    details: Text = match last.week.settled().get(index) {
-      none => "never started"
-      some(done) => {
-        shingled = done.roof.sections.count(section => section.surface is :shingled)
-        ruined = done.ceilings.count(ceiling => ceiling.water >= 6)
-        "{shingled} of {house.layout().size} shingled, {ruined} ceiling"
-      }
+    bills = states.filter(state => state.is_showing_bill() and state.shown_house() == some(index))
+    expect bills.size == if last.week.sites[index].stage is :unstarted { 0 } else { 1 }
+    done = bills.first()?.shown_job() else {
+      listing.add("{house.name} $0 never started ")
+      continue
     }
 
-    expect books.contains("{house.name} {words.money(pay)} {details}")
+    sum += done.bill().total()
+    shingled = done.roof.sections.count(section => section.surface is :shingled)
+    ruined = done.ceilings.count(ceiling => ceiling.water >= 6).with_noun("ceiling", "ceilings")
+    listing.add("{house.name} {words.money(done.bill().total())} ")
+    listing.add("{shingled} of {house.layout().size} shingled, {ruined} ruined ")
   }
 
-  expect books.contains("The week's pay {words.money(sum)} ")
+  expect books.contains(listing) and books.contains("The week's pay {words.money(sum)} ")
+  expect not books.contains("…")
+}
+
+test "after Sunday night the bills come in order of number, each with its own rain and pay" {
+  var state = app.App(7)
+  manse = "d4sn"
+  cottage = "d1snsn"
+  first = view.press(edit state, "{manse}{cottage}{"w".repeat(84)}")
+  expect first.contains("Job 1/5") and first.contains("Earned $400") and first.contains("↓18")
+
+  second = view.press(edit state, "\r")
+  expect second.contains("Job 4/5") and second.contains("Earned $600") and second.contains("↓81")
+  expect second.contains("The night passes.") and second.contains("Out of time")
+  expect view.press(edit state, "\r").contains("The books for week 7")
 }
 
 test "the rules give the game's real numbers" {

@@ -199,7 +199,7 @@ fn expected_money(current: Job, is_settled: Bool) -> Text {
 
 test "the running total and the bill show each sum, and the header adds up the bills so far" {
   var earned = 0
-  for state in view.states_of_week(each(1, 2, 3)) {
+  for state in view.states_of_each_week() {
     current = state.shown_job() else continue
     screen = view.screen_of(state)
     expect panel_words(screen).ends_with(expected_money(current, state.is_showing_bill()))

@@ -54,7 +54,7 @@ fn expected_label(section: Section, now: Int) -> Text? {
 }
 
 test "the picture shows each section's state, its drain and its water, and each room's" {
-  for state in view.states_of_week(each(1, 2, 3)) {
+  for state in view.states_of_each_week() {
     here = state.shown_house() else continue
     current = state.week.sites[here].job
     screen = view.screen_of(state)

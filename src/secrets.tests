@@ -31,11 +31,27 @@ fn frames(take state: App, keys: Str) -> List<List<Run>> {
 
 test "each section looks the same whatever rot is hidden, and whatever rain is to come" {
   set_time_limit(120s)
-  for step, seen in view.states_of_week(each(1, 2, 3)) {
+  for step, seen in view.states_of_each_week() {
     current = seen.shown_job() else continue
     state = App { ..seen, selected: step % current.roof.sections.size }
     real = frames(state, "")
     for twin in twins(state, none) { expect twin.week != state.week and frames(twin, "") == real }
+  }
+}
+
+test "the board and a drive give away only the rain that falls on the way" {
+  set_time_limit(120s)
+  for step, state in view.states_of_roaming(each(1, 2)) {
+    if state.week.crew_at is none or state.is_showing_bill() { continue }
+    board = frames(state, "d")
+    for twin in twins(state, none) { expect frames(twin, "d") == board }
+
+    keys = "d{step % 5 + 1}"
+    arrival = frames(state, keys)
+    takes_an_hour = state.week.drive_refusal(step % 5) is none and not state.week.is_drive_free
+    for twin in twins(state, if takes_an_hour { some(state.selected) } else { none }) {
+      expect frames(twin, keys) == arrival
+    }
   }
 }
 

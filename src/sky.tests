@@ -26,7 +26,7 @@ fn read_forecast(screen: Str, ahead: Size) -> (Text, Text, Int) {
 }
 
 test "on every screen, each hour has its own chance and its own amount of rain under it" {
-  for state in view.states_of_week(each(1, 2, 3)) {
+  for state in view.states_of_each_week() {
     if state.shown_job() is none { continue }
     screen = view.screen_of(state)
     for ahead in 0..13 {

@@ -138,7 +138,7 @@ fn header(state: App, here: Size) {
       align: :center,
       width: :fill,
     )
-    ui.label("Earned {words.money(week.earnings())}")
+    ui.label("Earned {words.money(state.earnings_shown())}")
   })
 }
 

@@ -57,6 +57,12 @@ pub fn states_of_roaming(seed: u32) -> List<App> {
   states
 }
 
+// The test that calls this runs on each of three weeks with no driving, and three with some.
+pub fn states_of_each_week() -> List<App> {
+  seed = u32(each(1, 2, 3))
+  if each(false, true) { states_of_roaming(seed) } else { states_of_week(seed) }
+}
+
 // The hasty crew reaches that job in week 1, strips the whole roof and does no more. These are the
 // states from its arrival to its bill. For the barn it's week 7, in which there's time to get
 // there.
@@ -167,7 +173,21 @@ test "random keys play to the end of the week, and nothing on the way is cut off
   set_time_limit(120s)
   seed = each(0..8)
   var state = App(u32(seed)), rng = random.new(seed)
-  keys = ["s", "m", "n", "n", "n", "o", "t", "\r", "\x1b[A", "\x1b[B", "\x1b[C", left, "onmsw"]
+  keys: List<Text> = [
+    "s",
+    "m",
+    "n",
+    "n",
+    "n",
+    "o",
+    "t",
+    "\r",
+    "\x1b[A",
+    "\x1b[B",
+    "\x1b[C",
+    left,
+    "onmsw",
+  ] + if each(false, true) { ["d", "{seed % 5 + 1}", "d{(seed + 2) % 5 + 1}"] } else { [] }
   while state.shown_job() is not none {
     expect not press(edit state, keys[rng.below(keys.size)]).contains("…")
   }
@@ -248,8 +268,8 @@ test "no run of keys, resizes and waits panics, and only a roofing key changes t
   set_time_limit(120s)
   var rng = random.new(seed), session = ui.Session.new((80, 24))
   var state = rng.choice(states_of_week(seed)) else panic("a week has states")
-  roofing = ["s", "m", "n", "t", "o", "w"]
-  others = ["q", "?", "\r", "\x1b", "\x1b[A", "\x1b[B", "\x1b[C", left]
+  roofing = ["s", "m", "n", "t", "o", "w", "1", "2", "3", "4", "5"]
+  others = ["q", "d", "?", "\r", "\x1b", "\x1b[A", "\x1b[B", "\x1b[C", left]
   for _ in 0..40 {
     key = if rng.below(2) == 0 {
       roofing[rng.below(roofing.size)]
@@ -270,7 +290,7 @@ test "the header gives the day, the working hours that are left and the job, all
   days = [
     "Monday", "Tuesday", "Wednesday", "Thursday", "Friday", "Saturday", "Sunday", "Week's end",
   ]
-  for state in states_of_week(each(1, 2, 3)) {
+  for state in states_of_each_week() {
     house = state.shown_job()?.house else continue
     now = state.week.now
     hours = List.filled_by(91 - now, ahead => now + ahead).count(turn => turn % 13 != 12)

@@ -73,7 +73,7 @@ fn try_quote(state: App) -> Bool {
 }
 
 test "an order costs what was quoted, and its lumber can be used from the hour that was promised" {
-  expect view.states_of_week(each(1, 2, 3)).count(state => try_quote(state)) > 0
+  expect view.states_of_each_week().count(state => try_quote(state)) > 0
 }
 
 test "on any house, at any hour, there's a true quote just when an order would be accepted" {
@@ -87,13 +87,16 @@ test "on any house, at any hour, there's a true quote just when an order would b
 }
 
 test "the story of each turn says what was found, whether it rained and how much came in" {
-  for state in view.states_of_week(each(1, 2, 3)) {
+  for state in view.states_of_each_week() {
     report = state.report else continue
     here = state.shown_house() else panic("a report is shown on a job")
     leaked = report.runoffs[here]?.leaked.sum() else 0
     story = view.screen_of(state).lines()[20]
     expect story.contains("It stays dry.") == (report.rain == 0)
-    expect story.contains("the gutters take it all") == (report.rain > 0 and leaked == 0)
+    is_started = state.week.sites[here].stage is not :unstarted
+    expect story.contains("the gutters take it all")
+      == (report.rain > 0 and leaked == 0 and is_started)
+    expect story.contains("none gets in here") == (report.rain > 0 and not is_started)
     expect story.contains("Rain! {leaked} unit") == (leaked > 0)
     if report.move is some(:work(:strip, at)) and state.shown_job() is some(current) {
       is_sound = current.roof.sections[at].visible_boards() == some(:sound)
@@ -116,7 +119,7 @@ test "the warning at dusk doesn't say a 85%" {
 }
 
 test "no sentence puts an article before a number, where it could be the wrong one" {
-  for state in view.states_of_week(each(1, 2, 3)) {
+  for state in view.states_of_each_week() {
     screen = view.screen_of(state).lower_ascii()
     said = screen.words().list()
     for at in 1..said.size {
