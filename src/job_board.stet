@@ -11,12 +11,11 @@ pub fn show(game: Week, here: Size) {
     for at, site in game.sites { entry(site, at + 1, at == here, game.now) }
   })
 
-  current = game.sites[here].job
   ui.column(height: :fixed(3), () => {
-    ui.label("The crew is at house {here + 1}: {current.house.name}.")
+    ui.label("The crew is at house {here + 1}: {game.sites[here].job.house.name}.")
     ui.label(fare(game))
     if words.is_dusk(game.now) {
-      warning = words.night_warning(game, current)
+      warning = words.night_warning(game, here)
       ui.label(warning.text, style: warning.style)
     }
   })

@@ -13,8 +13,15 @@ const cell_height = 3
 // The gutter, three rows of rooms and the ground.
 const rows_below_roof = 5
 
-// `flow` is where the last turn's rain went.
-pub data Scene { job: read Job, now: Time, selected: Size?, flow: Runoff, sky: Sky }
+// `flow` is where the last turn's rain went, and `news` is what it did to other houses.
+pub data Scene {
+  job: read Job,
+  now: Time,
+  selected: Size?,
+  flow: Runoff,
+  sky: Sky,
+  news: Text? = none,
+}
 
 data Look { label: Text, texture: Text, style: Style }
 
@@ -66,6 +73,12 @@ pub fn Scene.draw(self, edit frame: Frame) {
 
   @draw_gutter(edit frame, left, eaves)
   @draw_ground(edit frame)
+
+  // The lines below the picture can all be taken, so this goes across the top of the sky.
+  if @news is some(text) {
+    style = Style { color: palette.white, background: palette.stain, bold: true }
+    frame.put(0, 0, " {text}".pad_end(frame.columns), style)
+  }
 }
 
 fn Scene.draw_ridge(self, edit frame: Frame, left: Int, row: Int) {

@@ -153,6 +153,11 @@ fn picture(state: App, here: Size) {
     selected: if state.is_showing_bill() { none } else { state.selected },
     flow: state.runoff_at(here) else runoff.pour(current.roof, 0),
     sky: Sky(state.week, state.report?.rain else 0, ui.elapsed().ms() / frame_time.ms()),
+    news: if state.report is some(report) {
+      words.leaks_elsewhere(report, state.week, here)
+    } else {
+      none
+    },
   }
 
   ui.canvas((edit frame) => shown.draw(edit frame))

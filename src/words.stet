@@ -101,9 +101,11 @@ fn report_line(report: Report, game: Week, here: Size) -> Run {
   }
 
   if report.rain == 0 { return Run { text: "{opening} It stays dry." } }
-  flow = report.runoffs[here] else return Run { text: "{opening} It rains, but none gets in here." }
+  dry_inside = Run { text: "{opening} It rains, but none gets in here." }
+  flow = report.runoffs[here] else return dry_inside
   leaked = flow.leaked.sum()
   if leaked == 0 {
+    if leaks_elsewhere(report, game, here) is not none { return dry_inside }
     return Run { text: "{opening} It rains, and the gutters take it all.", style: palette.good }
   }
 
@@ -119,15 +121,36 @@ fn report_line(report: Report, game: Week, here: Size) -> Run {
   }
 }
 
+// What that turn did to the houses that aren't on the screen, or none if nothing leaked there.
+pub fn leaks_elsewhere(report: Report, game: Week, here: Size) -> Text? {
+  var leaked = 0, fallen = 0
+  for at, site in game.sites {
+    if at != here and report.runoffs[at] is some(flow) {
+      leaked += flow.leaked.sum()
+      fallen += newly_ruined(flow, site.job).size
+    }
+  }
+
+  if leaked == 0 { return none }
+  units = leaked.with_noun("unit", "units")
+  "{units} leaked in elsewhere, and {fallen.with_noun("ceiling", "ceilings")} fell."
+}
+
 pub fn is_dusk(now: Time) -> Bool { calendar.is_night(now + 1) }
 
-pub fn night_warning(game: Week, current: Job) -> Run {
-  open = current.roof.count(:open).with_noun("section", "sections")
+pub fn night_warning(game: Week, here: Size) -> Run {
+  // A house that's settled by now is finished, so it has nothing open.
+  total = game.sites.sum(site => site.job.roof.count(:open))
+  elsewhere = total - game.sites[here].job.roof.count(:open)
+  open = total.with_noun("section", "sections")
   chance = game.odds(game.now + 1).chance
-  Run {
-    text: "Last hour of light, with {open} open. Chance of rain tonight: {chance}%.",
-    style: palette.caution,
+  text = if elsewhere == 0 {
+    "Last hour of light, with {open} open. Chance of rain tonight: {chance}%."
+  } else {
+    "Last hour of light: {open} open ({elsewhere} elsewhere). Rain chance tonight: {chance}%."
   }
+
+  Run { text, style: palette.caution }
 }
 
 fn quote_line(cost: Dollars, due: Turn) -> Run {
@@ -156,7 +179,7 @@ pub fn narration(state: App, here: Size) -> List<Run> {
   }
 
   var lines: List<Run> = [headline]
-  if is_dusk(game.now) { lines.push(night_warning(game, current)) }
+  if is_dusk(game.now) { lines.push(night_warning(game, here)) }
   if state.notice is some(notice) { return lines + [notice_line(notice, game.now)] }
 
   if calendar.is_night(game.now) {

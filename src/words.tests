@@ -9,11 +9,37 @@ fn expect_warning_just_at_dusk(state: App) {
   expect screen.contains("Last hour of light") == (now % 13 == 11)
   if now % 13 != 11 { return }
 
-  open = current.roof.sections.count(section => section.surface is :open)
+  var open = 0
+  for site in state.week.sites {
+    if site.stage is :settled { continue }
+    open += site.job.roof.sections.count(section => section.surface is :open)
+  }
+
+  elsewhere = open - current.roof.sections.count(section => section.surface is :open)
+  sections = open.with_noun("section", "sections")
   tonight = state.week.odds(now + 1).chance
-  expect screen.contains(
-    "with {open.with_noun("section", "sections")} open. Chance of rain tonight: {tonight}%."
-  )
+  warning = if elsewhere == 0 {
+    "with {sections} open. Chance of rain tonight: {tonight}%."
+  } else {
+    ": {sections} open ({elsewhere} elsewhere). Rain chance tonight: {tonight}%."
+  }
+
+  expect screen.contains(warning)
+}
+
+test "the warning counts the open sections of every house, on the board too, whatever is pressed" {
+  set_time_limit(120s)
+  for seen in view.states_of_roaming(u32(each(0..6))) {
+    expect_warning_just_at_dusk(seen)
+    if seen.week.crew_at is none or seen.is_showing_bill() { continue }
+    expect_warning_just_at_dusk(App { ..seen, is_showing_board: true })
+    if seen.week.now % 13 != 11 { continue }
+    for keys in ["o", "m", "dd", "d1", "d2", "d3", "d4", "d5"] {
+      var state = copy seen
+      _ = view.press(edit state, keys)
+      expect_warning_just_at_dusk(state)
+    }
+  }
 }
 
 test "the warning at dusk gives tonight's chance and the open sections, and no other hour has it" {
@@ -94,9 +120,11 @@ test "the story of each turn says what was found, whether it rained and how much
     story = view.screen_of(state).lines()[20]
     expect story.contains("It stays dry.") == (report.rain == 0)
     is_started = state.week.sites[here].stage is not :unstarted
-    expect story.contains("the gutters take it all")
-      == (report.rain > 0 and leaked == 0 and is_started)
-    expect story.contains("none gets in here") == (report.rain > 0 and not is_started)
+    is_all_dry = report.runoffs.all(flow => (flow?.leaked.sum() else 0) == 0)
+    is_in_gutters = report.rain > 0 and is_started and is_all_dry
+    expect story.contains("the gutters take it all") == is_in_gutters
+    expect story.contains("none gets in here")
+      == (report.rain > 0 and leaked == 0 and not is_in_gutters)
     expect story.contains("Rain! {leaked} unit") == (leaked > 0)
     if report.move is some(:work(:strip, at)) and state.shown_job() is some(current) {
       is_sound = current.roof.sections[at].visible_boards() == some(:sound)
@@ -272,4 +300,63 @@ test "lumber that's ordered at 1pm on Sunday can still be fitted and shingled ov
   var state = App(25)
   expect view.press(edit state, "{"w".repeat(83)}s").contains("$80, by 5pm")
   expect view.press(edit state, "owwwwmn").contains("Shingled 1/4")
+}
+
+test "after any turn, the screen says what leaked and fell in the other houses, and in its own" {
+  set_time_limit(120s)
+  var most_fallen = 0, on_bills = 0, on_later_bills = 0
+  for seed in 0..12 {
+    var before = Week(u32(seed)), after = Week(u32(seed))
+    states = view.states_of_roaming(u32(seed))
+    for step, state in states {
+      here = state.shown_house() else continue
+      if state.week.now > after.now { before = states[step - 1].week }
+      after = state.week
+
+      var leaked = 0, fallen = 0, fallen_here = 0
+      for at, site in after.sites {
+        for column, ceiling in site.job.ceilings {
+          was = before.sites[at].job.ceilings[column].water
+          if at != here { leaked += ceiling.water - was }
+          if not was < 6 <= ceiling.water { continue }
+          if at == here { fallen_here += 1 } else { fallen += 1 }
+        }
+      }
+
+      screen = view.screen_of(state)
+      expect screen.contains("Down come") == (state.report is not none and fallen_here > 0)
+      expect screen.contains("leaked in elsewhere") == (state.report is not none and leaked > 0)
+      if not screen.contains("leaked in elsewhere") { continue }
+
+      (units, ceilings) =
+        (leaked.with_noun("unit", "units"), fallen.with_noun("ceiling", "ceilings"))
+      expect screen.contains(" {units} leaked in elsewhere, and {ceilings} fell.")
+      most_fallen = max(most_fallen, fallen)
+      if state.is_showing_bill() { on_bills += 1 }
+      if states[step - 1].is_showing_bill() { on_later_bills += 1 }
+    }
+  }
+
+  expect most_fallen > 1 and on_bills > on_later_bills > 0
+}
+
+test "with every roof stripped, the reports and the warning still fit, on any house and the board" {
+  set_time_limit(120s)
+  var state = App(7), screens = List<Text>()
+  while state.week.job() is some(current) {
+    worn = current.roof.sections.find_where(section => section.surface is :worn)
+    next = state.week.sites.find_where(site => site.stage is :unstarted) else state.week.now % 5
+    if worn is some(at) { state.take_turn(:work(:strip, at)) } else { state.drive(next) }
+    if state.notice is not none { state.take_turn(:wait) }
+    screens.push(view.screen_of(state))
+    if not state.is_showing_bill() {
+      screens.push(view.screen_of(App { ..state, is_showing_board: true }))
+    }
+  }
+
+  expect screens.all(screen => not screen.contains("…"))
+  expect screens.any(screen => screen.contains("37 sections open ("))
+  expect screens.any(
+    screen => screen.contains("297 units leaked in elsewhere, and 0 ceilings fell.")
+  )
 }
