@@ -165,28 +165,32 @@ fn quote_line(cost: Dollars, due: Turn) -> Run {
 
 // The lines below the picture, where there's room for three.
 pub fn narration(state: App, here: Size) -> List<Run> {
+  site = state.week.sites[here]
+  headline = state.report.map(report => report_line(report, state.week, here))
+  advice = if state.is_showing_bill() { List<Run>() } else { advice_lines(state, here) }
+  if site.stage is :unstarted {
+    var lines = site.job.house.story.lines().map(line => Run { text: line }) + advice
+    if headline is some(line) { lines.insert(0, line) }
+    if lines.size <= 3 { return lines }
+  }
+
+  [headline else Run { text: "" }] + advice
+}
+
+// The warning or the night's hint, and then an answer or a quote.
+fn advice_lines(state: App, here: Size) -> List<Run> {
   game = state.week
-  current = game.sites[here].job
-  headline = if state.report is some(report) {
-    report_line(report, game, here)
-  } else {
-    Run { text: "" }
-  }
-
-  if state.is_showing_bill() { return [headline] }
-  if state.report is none and state.notice is none and not is_dusk(game.now) {
-    return current.house.story.lines().map(line => Run { text: line })
-  }
-
-  var lines: List<Run> = [headline]
+  var lines = List<Run>()
   if is_dusk(game.now) { lines.push(night_warning(game, here)) }
-  if state.notice is some(notice) { return lines + [notice_line(notice, game.now)] }
 
-  if calendar.is_night(game.now) {
+  // The answer to work at night has the hint in it already.
+  if calendar.is_night(game.now) and state.notice != some(:too_dark) {
     lines.push(Run { text: "Night falls. {night_hint(game.now)}" })
   }
 
-  if current.lumber_quote() is some(cost) and job.is_yard_open(game.now) {
+  if state.notice is some(notice) {
+    lines.push(notice_line(notice, game.now))
+  } else if game.sites[here].job.lumber_quote() is some(cost) and job.is_yard_open(game.now) {
     lines.push(quote_line(cost, job.delivery_time(game.now)))
   }
 

@@ -181,7 +181,9 @@ test "on Sunday night, nobody is told to wait for morning" {
 test "whenever a hint names a key, that key does what the hint says" {
   set_time_limit(120s)
   key = each("", "s", "m", "n", "t", "o")
-  for seen in view.states_of_week(1) + List.filled_by(90, turn => idle_until(turn + 1)) {
+  for seen in view.states_of_week(1)
+      + view.states_of_roaming(1)
+      + List.filled_by(90, turn => idle_until(turn + 1)) {
     var state = copy seen
     hint = view.render(edit state, key).text()
     if hint.contains("Press o to order") {
@@ -219,7 +221,8 @@ test "each refusal is put in its own words" {
     screen = view.render(edit state, "{key}").text()
   }
 
-  expect screen.lines()[21].starts_with(answer)
+  // Before the first turn, it comes below the story.
+  expect screen.lines()[if state.week.now == 0 { 22 } else { 21 }].starts_with(answer)
 }
 
 test "the story names the ceilings that this turn brought down, and no others" {
@@ -359,4 +362,40 @@ test "with every roof stripped, the reports and the warning still fit, on any ho
   expect screens.any(
     screen => screen.contains("297 units leaked in elsewhere, and 0 ceilings fell.")
   )
+}
+
+test "at night a job has the hint to press w, whatever else has been pressed" {
+  set_time_limit(120s)
+  for seen in view.states_of_each_week() + [idle_until(12)] {
+    if seen.week.crew_at is none or seen.is_showing_bill() or seen.week.now % 13 != 12 { continue }
+    for keys in ["", "s", "o", "oo", "dd", "d1", "d2", "d5", "\x1b[A"] {
+      var state = copy seen
+      screen = view.press(edit state, keys)
+      expect screen.count("Press w to") == 1 and not screen.contains("…")
+    }
+  }
+}
+
+test "a job that starts at night has its story and the hint" {
+  var state = App(7)
+  screen = view.press(edit state, "wwwwsnsnsnsn\r")
+  expect screen.contains("over the new nursery.")
+    and screen.contains("Press w to wait for morning.")
+}
+
+test "a story shows until its house is started, unless two other lines need the room" {
+  set_time_limit(120s)
+  keys = each("", "o")
+  for seen in view.states_of_each_week() {
+    if seen.week.crew_at is none or seen.is_showing_bill() { continue }
+    var state = copy seen
+    screen = view.press(edit state, keys)
+    others = [state.report is not none, state.notice is not none, state.week.now % 13 >= 11]
+    for at, site in state.week.sites {
+      is_due = state.week.crew_at == some(at)
+        and site.stage is :unstarted
+        and others.count(is_up => is_up) < 2
+      for line in site.job.house.story.lines() { expect screen.contains(line) == is_due }
+    }
+  }
 }
