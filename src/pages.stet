@@ -26,14 +26,15 @@ pub fn rules() {
       )
       key_row("", "A late order, even at night, comes by morning.")
       key_row("", "The yard takes its last order at {words.last_order_time()}.")
+      key_row("d drive", "Opens the job board. A drive takes an hour: none at night or")
+      key_row("", "at 6pm on Sunday. At the start or right after a bill, it's")
+      key_row("", "free at any hour. Rain still falls on a roof that you've left.")
     })
 
     ui.text("""
       You work, and then the sky rolls its dice. A forecast of 40% •• is a 40%
       chance of 2 units of rain on every section. It runs down the arrows to
       the gutter, unless it meets an opening. {job.ceiling_limit} units ruin the ceiling below.
-      """)
-    ui.text("""
       A job pays ${job.section_pay} a section and a bonus, less lumber and ruined ceilings.
       Strip ahead while it's fair, or you'll spend the week waiting for wood.
       """)

@@ -56,6 +56,21 @@ test "the rules say when lumber can be ordered" {
   expect rules.contains("The yard takes its last order at 1pm on Sunday.")
 }
 
+test "the rules explain driving" {
+  var state = app.App(1)
+  rules = view.press(edit state, "?").replace("│", "").words().list().join(" ")
+  for part in [
+    "five roofs",
+    "d drive Opens the job board.",
+    "takes an hour",
+    "none at night or at 6pm on Sunday",
+    "after a bill, it's free at any hour",
+    "Rain still falls on a roof that you've left.",
+  ] {
+    expect rules.contains(part)
+  }
+}
+
 test "a crew that made $120 and ruined nothing hears nothing from the plasterer" {
   var state = app.App(25)
   books = view.press(edit state, "{"w".repeat(83)}sowwwwmnw\r")
