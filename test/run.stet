@@ -32,9 +32,13 @@ fn main() {
   terminal.add("\x1b[Ds".bytes)
   wait_for(terminal, edit screen, "bare")
 
-  // Shingle that section, and sit out the rest of the week.
-  terminal.add("n{"w".repeat(89)}".bytes)
+  // Shingle that section, drive to the barn, and sit out the rest of the week there.
+  terminal.add("nd".bytes)
+  wait_for(terminal, edit screen, "The job board")
+  terminal.add("5{"w".repeat(88)}".bytes)
   wait_for(terminal, edit screen, "Out of time")
+  terminal.add("\r".bytes)
+  wait_for(terminal, edit screen, "Dairy")
   terminal.add("\r".bytes)
   wait_for(terminal, edit screen, "1 of 4 shingled, 0 ceilings ruined")
   terminal.add("q".bytes)
