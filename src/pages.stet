@@ -26,9 +26,9 @@ pub fn rules() {
       )
       key_row("", "A late order, even at night, comes by morning.")
       key_row("", "The yard takes its last order at {words.last_order_time()}.")
-      key_row("d drive", "Opens the job board. A drive takes an hour: none at night or")
-      key_row("", "at 6pm on Sunday. At the start or right after a bill, it's")
-      key_row("", "free at any hour. Rain still falls on a roof that you've left.")
+      key_row("d drive", "Opens the job board. Drives take an hour, and aren't allowed")
+      key_row("", "at night or 6pm on Sunday. At the start or just after a bill,")
+      key_row("", "they're free at any hour. It still rains on roofs you've left.")
     })
 
     ui.text("""

@@ -62,10 +62,10 @@ test "the rules explain driving" {
   for part in [
     "five roofs",
     "d drive Opens the job board.",
-    "takes an hour",
-    "none at night or at 6pm on Sunday",
-    "after a bill, it's free at any hour",
-    "Rain still falls on a roof that you've left.",
+    "take an hour",
+    "aren't allowed at night or 6pm on Sunday",
+    "after a bill, they're free at any hour",
+    "It still rains on roofs you've left.",
   ] {
     expect rules.contains(part)
   }
