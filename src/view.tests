@@ -64,12 +64,17 @@ pub fn states_of_each_week() -> List<App> {
 }
 
 // The hasty crew reaches that job in week 1, strips the whole roof and does no more. These are the
-// states from its arrival to its bill. For the barn it's week 7, in which there's time to get
-// there.
+// states from its arrival to its bill. It would reach the barn too late, so it starts there.
 pub fn states_of_neglect(job_index: Size) -> List<App> {
-  var state: App = states_of_week(if job_index == 4 { 7 } else { 1 })
-      .first_where(seen => seen.week.settled().size == job_index and not seen.is_showing_bill())
-    else panic("the crew reaches every house")
+  var state = App(1)
+  if job_index == 4 {
+    state.drive(job_index)
+  } else {
+    state = states_of_week(1)
+        .first_where(seen => seen.week.crew_at == some(job_index) and not seen.is_showing_bill())
+      else panic("the crew reaches four houses")
+  }
+
   var states: List<App> = [state]
   while state.week.job() is some(current) {
     worn = current.roof.sections.find_where(section => section.surface is :worn)

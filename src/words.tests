@@ -56,7 +56,7 @@ test "the warning at dusk gives tonight's chance and the open sections, and no o
 
 test "on any house, no key takes the warning away until the last hour has been spent" {
   set_time_limit(120s)
-  for seen in view.states_of_neglect(each(0..4)) {
+  for seen in view.states_of_neglect(each(0..5)) {
     current = seen.week.job() else continue
     if seen.week.now % 13 != 11 { continue }
     for at in 0..current.roof.sections.size {
@@ -105,7 +105,7 @@ test "an order costs what was quoted, and its lumber can be used from the hour t
 test "on any house, at any hour, there's a true quote just when an order would be accepted" {
   set_time_limit(120s)
   var hours = Set<Int>()
-  for state in view.states_of_neglect(each(0..4)) {
+  for state in view.states_of_neglect(each(0..5)) {
     if try_quote(state) { _ = hours.add(state.week.now % 13) }
   }
 
