@@ -70,6 +70,17 @@ pub fn App.take_turn(edit self, move: Move) {
   // The turn that's reported is the one that was asked for.
   claim if @notice is none { @report is some(report) and report.move == some(move) }
 
+  // Each house that this turn settled has one bill to show, in order of number, and no other has.
+  claim if @notice is none {
+    every at, was in (old @week).sites {
+      @bills.has(at) == (@week.sites[at].stage is :settled and was.stage is not :settled)
+    }
+  }
+
+  claim if @notice is none {
+    every later in 1..@bills.size { @bills[later - 1] < @bills[later] }
+  }
+
   stages = @week.sites.map(site => site.stage)
   @report = @week.take_turn(move) catch e {
     @notice = match e {
