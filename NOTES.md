@@ -65,8 +65,8 @@ None.
   with any answer to an order or a refused key. It counts the open sections of all unsettled houses,
   and says how many of those are elsewhere, if any.
 - At night, a job's screen always has the hint to press w.
-- A house's story shows until it's started, whenever the report, the warning, the hint and any answer
-  leave two of the three lines below the picture.
+- A house's story shows until it's started, whenever the report, the warning, the hint and any
+  answer leave two of the three lines below the picture.
 - Lumber is quoted, with its price and its hour, whenever an order would be accepted. At 6pm that's
   along with the warning, and at night with the hint to press w. The answer to a refused key covers
   the quote until the next arrow or move. At 3pm it reads "by night (7pm)".
