@@ -1,7 +1,9 @@
 # Notes
 
 ## Open questions about the spec
-None.
+- Should the board's hours of work count mends for rot that's still hidden? The ticket asks for "each
+  mend still to be done", but that would give the rot away, against rule 8. So only rot in sight is
+  counted, and a house that isn't marked too late may turn out to be once it's stripped.
 
 ## Rules that must always hold
 1. New shingles go on only above a finished section, or at the roof's edge.
@@ -20,6 +22,8 @@ None.
 11. I never pay for lumber that comes with fewer than two working hours left in the week.
 12. Rain treats a roof that I've left exactly as if the crew were waiting there.
 13. Where I drive never changes the weather or any house's rot.
+14. A house that's marked too late can't be finished this week, whatever I do.
+15. Reading the board costs me nothing, and the mark never stops a drive or a move.
 
 ## Other rules
 - The week is seven days of twelve hours, from 7am. Each night is one turn, in which nobody works,
@@ -33,6 +37,11 @@ None.
 - The board shows the forecast, where the crew is and what a drive would cost now. Each house has its
   bonus, its shingled and open sections, and its pay so far or that it's settled. If unmended rot
   there has lumber ordered, it says that some is here, or else when the first comes.
+- Each unsettled house on the board has its hours of work: one for each strip and shingling still to
+  do, and one for each mend of rot in sight, whether or not its lumber is ordered.
+- An unsettled house is marked too late when those hours, plus the drive, are more than the working
+  hours left. The drive counts as none if the crew is there or driving is free, and otherwise as one,
+  even at an hour when it would be refused.
 - A drive takes one working hour, whose rain falls. It's refused to a settled house, to the crew's
   own, at night and at 6pm on Sunday, and the first of those reasons that applies is given.
 - From the week's start, and from each bill, until the next turn is taken, a drive takes no time and
