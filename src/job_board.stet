@@ -7,7 +7,8 @@ import ./week { Site, Week }
 import ./words
 
 pub fn show(game: Week, here: Size) {
-  ui.panel("The job board", height: :fill, gap: 1, padding: (2, 0), () => {
+  title = "The job board (hours leave out hidden rot)"
+  ui.panel(title, height: :fill, gap: 1, padding: (2, 0), () => {
     for at, site in game.sites { entry(site, at + 1, at == here, game.now) }
   })
 
@@ -38,7 +39,12 @@ fn entry(site: Site, number: Int, has_crew: Bool, now: Time) {
       ui.label(if is_settled { "settled for {pay}" } else { "{pay} so far" })
     })
 
-    ui.label("   {facts.join(", ")}", style: if is_settled { palette.faint } else { palette.plain })
+    ui.row(style: if is_settled { palette.faint } else { palette.plain }, () => {
+      ui.label("   {facts.join(", ")}", width: :fill)
+      if not is_settled {
+        ui.label("{covering.hours_of_work().with_noun("hour", "hours")} of work")
+      }
+    })
   })
 }
 

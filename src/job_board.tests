@@ -6,7 +6,22 @@ fn read_board(take state: App) -> Text {
   view.press(edit state, "d").replace("│", "").words().list().join(" ")
 }
 
+// A slow model of the figure, which counts each kind of task by itself.
+fn tasks_left(covering: Roof) -> Int {
+  strips = covering.sections.count(section => section.surface is :worn)
+  mends =
+    covering.sections.count(section => section.visible_boards() is some(:rotten | :ordered(_)))
+  shinglings = covering.sections.count(section => section.surface is not :shingled)
+  strips + mends + shinglings
+}
+
 fn expected_entry(game: Week, at: Size) -> Text {
+  if game.sites[at].stage is :settled { return expected_facts(game, at) }
+  hours = tasks_left(game.sites[at].job.roof)
+  "{expected_facts(game, at)} {hours} {if hours == 1 { "hour" } else { "hours" }} of work"
+}
+
+fn expected_facts(game: Week, at: Size) -> Text {
   current = game.sites[at].job
   sections = current.roof.sections
   pay = words.money(current.bill().total())
@@ -192,4 +207,51 @@ test "a crew that never drives goes from the cottage to the bungalow" {
   expect_after(edit state, "{"sn".repeat(4)}\r", [
     "76 hours left Job 2/5: The Okafor bungalow Earned $950",
   ])
+}
+
+// The two lines that the board has for that house.
+fn entry_of(take state: App, number: Int) -> Text {
+  lines = view.press(edit state, "d").lines()
+  at = lines.find_where(line => line.starts_with("│  {number}  ")) else panic("it's on the board")
+  "{lines[at]}\n{lines[at + 1]}"
+}
+
+fn figure_of(state: App, number: Int) -> Int? {
+  (before, after) = entry_of(state, number).cut_text(" hour")
+  if after is none { none } else { (try before.words().last()).to_int() }
+}
+
+// Presses each run of keys in turn, and reads the cottage's figure after it.
+fn cottage_figures(edit state: App, runs: [Str]) -> List<Int?> {
+  var figures = List<Int?>()
+  for keys in runs {
+    _ = view.press(edit state, keys)
+    figures.push(figure_of(state, 1))
+  }
+
+  figures
+}
+
+test "a house starts with two hours of work for each section, whatever rot it hides" {
+  state = App(each(7, 25))
+  expect [1, 2, 3, 4, 5].map(number => figure_of(state, number)) == [8, 12, 20, 18, 16]
+  expect read_board(state).contains("The job board (hours leave out hidden rot)")
+}
+
+test "a strip or a shingling takes an hour off the figure, and a tarp or a wait doesn't" {
+  var state = App(7)
+  expect cottage_figures(edit state, ["s", "t", "n", "w"]) == [7, 7, 6, 6]
+}
+
+test "rot that's found adds an hour for its mend, and none for its lumber" {
+  var state = App(25)
+  expect cottage_figures(edit state, ["s", "o", "wwww"]) == [8, 8, 8]
+  expect entry_of(state, 1).contains("lumber is here")
+  expect cottage_figures(edit state, ["m", "n"]) == [7, 6]
+}
+
+test "a settled house has no figure" {
+  var state = App(7)
+  expect cottage_figures(edit state, ["snsnsns", "n\r"]) == [1, none]
+  expect entry_of(state, 1).contains("settled for $950")
 }

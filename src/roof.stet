@@ -127,6 +127,19 @@ pub fn Roof.is_finished(self) -> Bool {
   @sections.all(section => section.surface is :shingled)
 }
 
+// An hour for each strip, mend and shingling still to be done. Hidden rot isn't counted, since that
+// would give it away.
+pub fn Roof.hours_of_work(self) -> Int { @sections.sum(section => section.hours_of_work()) }
+
+fn Section.hours_of_work(self) -> Int {
+  if @surface is :shingled { return 0 }
+  match @visible_boards() {
+    none => 2                         // strip and shingle
+    some(:rotten | :ordered(_)) => 2  // mend and shingle
+    some(:sound) => 1
+  }
+}
+
 // When the rules allow a task.
 pub spec fn Roof.allows(self, task: Task, at: Size, now: Time) -> Bool {
   section = @sections.get(at) else return false

@@ -67,6 +67,20 @@ test "mending takes the tarp off that section alone" {
   expect roof.sections[4].surface is :open and roof.sections[5].surface is :tarped
 }
 
+test "the hours of work count a mend only from when its rot is found" {
+  var roof = roof_with_rot([0, 4])
+  expect roof.hours_of_work() == 16
+  roof.work(:strip, 4, 0)
+  expect roof.hours_of_work() == 16
+  roof.work(:tarp, 4, 1)
+  roof.order_lumber(2)
+  expect roof.hours_of_work() == 16
+  roof.work(:mend, 4, 2)
+  expect roof.hours_of_work() == 15
+  roof.work(:shingle, 4, 3)
+  expect roof.hours_of_work() == 14
+}
+
 // Puts rot under just the worn sections that `has_rot` picks. The section at `except` is left
 // alone.
 pub fn hide_rot(edit roof: Roof, except: Size?, has_rot: [Bool]) {
