@@ -93,6 +93,22 @@ test "a roof that's left gets just the rain that it would with the crew waiting 
   }
 }
 
+test "a house that's marked too late stays marked, and is never finished" (
+  seed: u32,
+  start: calendar.Turn,
+) {
+  var game = after_waiting(Week(seed), start), rng = random.new(seed), marked = Set<Size>()
+  while game.crew_at is not none {
+    for at in 0..game.sites.size {
+      if game.is_too_late_for(at) { _ = marked.add(at) } else { expect not marked.has(at) }
+    }
+
+    roam(edit game, edit rng)
+  }
+
+  for at in marked { expect not game.sites[at].job.roof.is_finished() }
+}
+
 // A slow model of one house's books, which never asks for a bill.
 data Ledger { stage: Stage = :unstarted, water: List<Int>, left: Int, pay: Int = 0 }
 

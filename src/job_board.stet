@@ -3,13 +3,13 @@ import extra/term_ui as ui
 import ./calendar { Time }
 import ./palette
 import ./roof { Roof }
-import ./week { Site, Week }
+import ./week { Week }
 import ./words
 
 pub fn show(game: Week, here: Size) {
   title = "The job board (hours leave out hidden rot)"
   ui.panel(title, height: :fill, gap: 1, padding: (2, 0), () => {
-    for at, site in game.sites { entry(site, at + 1, at == here, game.now) }
+    for at in 0..game.sites.size { entry(game, at, at == here) }
   })
 
   ui.column(height: :fixed(3), () => {
@@ -22,7 +22,8 @@ pub fn show(game: Week, here: Size) {
   })
 }
 
-fn entry(site: Site, number: Int, has_crew: Bool, now: Time) {
+fn entry(game: Week, at: Size, has_crew: Bool) {
+  site = game.sites[at]
   (house, covering) = (site.job.house, site.job.roof)
   is_settled = site.stage is :settled
   pay = words.money(site.job.bill().total())
@@ -32,11 +33,13 @@ fn entry(site: Site, number: Int, has_crew: Bool, now: Time) {
     "{covering.count(:open)} open",
   ]
 
-  if first_delivery(covering) is some(due) { facts.push(words.lumber_status(due, now)) }
+  if first_delivery(covering) is some(due) { facts.push(words.lumber_status(due, game.now)) }
   ui.column(() => {
     ui.row(style: if is_settled { palette.faint } else { palette.strong }, () => {
-      ui.label("{number}  {house.name}{if has_crew { "  ← the crew" } else { "" }}", width: :fill)
-      ui.label(if is_settled { "settled for {pay}" } else { "{pay} so far" })
+      ui.label("{at + 1}  {house.name}{if has_crew { "  ← the crew" } else { "" }}", width: :fill)
+      if game.is_too_late_for(at) { ui.label("** TOO LATE **", style: palette.danger) }
+      books = if is_settled { "settled for {pay}" } else { "{pay} so far" }
+      ui.label(books, align: :right, width: :fixed(20))
     })
 
     ui.row(style: if is_settled { palette.faint } else { palette.plain }, () => {

@@ -1,4 +1,5 @@
 import ./app { App }
+import ./calendar
 import ./view
 
 // The board's words on one line, without its border. It's closed again.
@@ -15,6 +16,18 @@ fn tasks_left(covering: Roof) -> Int {
   strips + mends + shinglings
 }
 
+// A slow model of the mark, which spends the week's working hours one at a time.
+fn runs_out_of_time(game: Week, at: Size) -> Bool {
+  if game.sites[at].stage is :settled { return false }
+  var needed = tasks_left(game.sites[at].job.roof)
+  if game.crew_at != some(at) and not game.is_drive_free { needed += 1 }
+  for turn in game.now..91 {
+    if turn % 13 != 12 { needed -= 1 }
+  }
+
+  needed > 0
+}
+
 fn expected_entry(game: Week, at: Size) -> Text {
   if game.sites[at].stage is :settled { return expected_facts(game, at) }
   hours = tasks_left(game.sites[at].job.roof)
@@ -26,10 +39,11 @@ fn expected_facts(game: Week, at: Size) -> Text {
   sections = current.roof.sections
   pay = words.money(current.bill().total())
   crew = if game.crew_at == some(at) { " ← the crew" } else { "" }
+  mark = if runs_out_of_time(game, at) { " ** TOO LATE **" } else { "" }
   books = if game.sites[at].stage is :settled { "settled for {pay}" } else { "{pay} so far" }
   shingled = sections.count(section => section.surface is :shingled)
   open = sections.count(section => section.surface is :open)
-  text = "{at + 1} {current.house.name}{crew} {books} ${current.house.bonus} bonus, "
+  text = "{at + 1} {current.house.name}{crew}{mark} {books} ${current.house.bonus} bonus, "
     + "{shingled} of {sections.size} shingled, {open} open"
 
   // The first turn at which anything there could be mended.
@@ -70,7 +84,7 @@ test "the board tells the truth about each house and about a drive, all week" {
   }
 
   for part in [
-    "settled for", "lumber is here", "lumber by", "is free", "takes 1 hour", "too dark",
+    "settled for", "lumber is here", "lumber by", "is free", "takes 1 hour", "too dark", "TOO LATE",
   ] {
     expect boards.any(board => board.contains(part))
   }
@@ -216,6 +230,11 @@ fn entry_of(take state: App, number: Int) -> Text {
   "{lines[at]}\n{lines[at + 1]}"
 }
 
+// The numbers of the houses that the board marks as too late.
+fn marked(state: App) -> List<Int> {
+  [1, 2, 3, 4, 5].filter(number => entry_of(state, number).contains("** TOO LATE **"))
+}
+
 fn figure_of(state: App, number: Int) -> Int? {
   (before, after) = entry_of(state, number).cut_text(" hour")
   if after is none { none } else { (try before.words().last()).to_int() }
@@ -235,6 +254,7 @@ fn cottage_figures(edit state: App, runs: [Str]) -> List<Int?> {
 test "a house starts with two hours of work for each section, whatever rot it hides" {
   state = App(each(7, 25))
   expect [1, 2, 3, 4, 5].map(number => figure_of(state, number)) == [8, 12, 20, 18, 16]
+  expect marked(state).is_empty()
   expect read_board(state).contains("The job board (hours leave out hidden rot)")
 }
 
@@ -250,8 +270,67 @@ test "rot that's found adds an hour for its mend, and none for its lumber" {
   expect cottage_figures(edit state, ["m", "n"]) == [7, 6]
 }
 
-test "a settled house has no figure" {
+test "a settled house has no figure and no mark" {
   var state = App(7)
   expect cottage_figures(edit state, ["snsnsns", "n\r"]) == [1, none]
-  expect entry_of(state, 1).contains("settled for $950")
+  expect entry_of(state, 1).contains("settled for $950") and marked(state).is_empty()
+}
+
+test "the mark counts the drive, spares a tie, and doesn't stop the crew from going" {
+  var state = App(7)
+  expect_after(edit state, "w".repeat(70), ["Saturday, 19 hours left", "$0 noon"])
+  expect marked(state) == [3]
+  expect_after(edit state, "w", ["18 hours left"])
+  expect marked(state) == [3, 4]
+  expect_after(edit state, "d4", ["17 hours left Job 4/5"])
+}
+
+test "the crew's own house needs no drive, and can be worked on once it's marked" {
+  var state = App(7)
+  expect_after(edit state, "d4{"w".repeat(71)}", ["18 hours left"])
+  expect marked(state) == [3]
+  expect_after(edit state, "w", ["17 hours left"])
+  expect marked(state) == [3, 4]
+  expect_after(edit state, "s", ["16 hours left", "Jo strips it: sound."])
+  expect figure_of(state, 4) == some(17) and marked(state) == [3, 4, 5]
+  expect_after(edit state, "n", ["15 hours left", "Shingled 1/9"])
+}
+
+test "a free drive adds no hour" {
+  var state = App(7)
+  expect_after(edit state, "{"w".repeat(62)}snwsnsnsn\r", ["18 hours left Job 2/5"])
+  expect_on_board(edit state, ["Driving is free"])
+  expect marked(state) == [3]
+  expect_after(edit state, "w", ["17 hours left"])
+  expect marked(state) == [3, 4]
+}
+
+test "a house that ties with the hours left is finished in the week's last hour" {
+  var state = App(7)
+  _ = view.press(edit state, "{"w".repeat(70)}d4")
+  while not state.is_showing_bill() {
+    expect not marked(state).has(4)
+    _ = view.press(edit state, if calendar.is_night(state.week.now) { "w" } else { "ns" })
+  }
+
+  expect state.week.now == 90 and state.week.sites[3].job.roof.is_finished()
+}
+
+test "on Sunday night every house is marked but one that's settled" {
+  var state = App(7)
+  expect_after(edit state, "snsnsnsn\r{"w".repeat(82)}", ["0 hours left"])
+  expect marked(state) == [2, 3, 4, 5]
+}
+
+// The farmhouse has the most sections, and no house has a longer name.
+test "the figure and the mark fit beside the longest facts and a loss in the thousands" {
+  var state = App(7)
+  state.drive(2)
+  for at in 0..10 { state.take_turn(:work(:strip, at)) }
+  while state.week.now < 73 { state.take_turn(:wait) }
+  _ = view.press(edit state, "oww")
+  expect entry_of(state, 3) == """
+    │  3  Lindqvist farmhouse  ← the crew      ** TOO LATE **      -$1,710 so far  │
+    │     $400 bonus, 0 of 10 shingled, 10 open, lumber by night 15 hours of work  │
+    """
 }

@@ -293,6 +293,17 @@ pub fn Week.drive_refusal(self, to: Size) -> DriveRefusal? {
   @curfew()
 }
 
+// True if that house's work, and the drive there, take more working hours than the week has left.
+// It's only advice for the player, so no rule asks it.
+pub fn Week.is_too_late_for(self, at: Size) -> Bool {
+  require at < @sites.size
+
+  site = @sites[at]
+  drive = if @is_drive_free or @crew_at == some(at) { 0 } else { 1 }
+  site.stage is not :settled
+    and site.job.roof.hours_of_work() + drive > calendar.working_hours_left(@now)
+}
+
 // Returns the hour that the drive took, or none if it was free.
 pub fn Week.drive(edit self, to: Size) -> Report? {
   require to < @sites.size
