@@ -31,7 +31,15 @@ pub spec fn leaves_two_working_hours(time: Int) -> Bool {
 
 pub fn next_morning(turn: Turn) -> Time { (turn / turns_per_day + 1) * turns_per_day }
 
+spec fn working_hours_from(time: Int) -> Int {
+  if time >= 91 { return 0 }
+  working_hours_from(time + 1) + if is_morning(time + 1) { 0 } else { 1 }
+}
+
 pub fn working_hours_left(time: Time) -> Int {
+  // Each of the week's remaining turns counts as one, unless it's a night.
+  claim result == working_hours_from(time)
+
   (turns_per_week - time) - (day_names.size - time / turns_per_day)
 }
 

@@ -127,9 +127,23 @@ pub fn Roof.is_finished(self) -> Bool {
   @sections.all(section => section.surface is :shingled)
 }
 
+// The strips, the mends of rot in sight, and the shinglings that are still to be done.
+pub spec fn Roof.tasks_left(self) -> Int {
+  claim result >= 0
+  claim (result == 0) == every section in @sections { section.surface is :shingled }
+
+  @sections.count(section => section.surface is :worn)
+    + @sections.count(section => section.surface is not :worn and section.boards is not :sound)
+    + @sections.count(section => section.surface is not :shingled)
+}
+
 // An hour for each strip, mend and shingling still to be done. Hidden rot isn't counted, since that
 // would give it away.
-pub fn Roof.hours_of_work(self) -> Int { @sections.sum(section => section.hours_of_work()) }
+pub fn Roof.hours_of_work(self) -> Int {
+  claim result == @tasks_left()
+
+  @sections.sum(section => section.hours_of_work())
+}
 
 fn Section.hours_of_work(self) -> Int {
   if @surface is :shingled { return 0 }
@@ -220,6 +234,7 @@ pub proof fn hidden_rot_stays_hidden(one: Roof, other: Roof, task: Task, at: Siz
   claim one.sections[at].needs_lumber() == other.sections[at].needs_lumber()
   claim one.refusal(task, at, now) == other.refusal(task, at, now)
   claim one.rot_in_sight() == other.rot_in_sight()
+  claim one.hours_of_work() == other.hours_of_work()
 }
 
 // True if this roof is `before`, with that one task done and nothing else changed.
@@ -252,6 +267,9 @@ pub fn Roof.work(edit self, task: Task, at: Size, now: Time) {
       other == at and task is :mend and before.boards is :ordered(due) and due <= now
     }
   }
+
+  // An hour's work does no more than one of the tasks that are left.
+  claim @tasks_left() >= (old self).tasks_left() - 1
 
   // No work opens any section but the one that it's done on.
   claim every other in 0..@sections.size {

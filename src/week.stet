@@ -75,6 +75,15 @@ pub type Week {
     }
   }
 
+  // Whatever the player does, a house that's out of reach stays so, and so is never finished.
+  claim every method {
+    every at in 0..@sites.size {
+      if (old self).is_out_of_reach(at) {
+        @is_out_of_reach(at) and not @sites[at].job.roof.is_finished()
+      }
+    }
+  }
+
 pub fn Week.new(seed: u32) -> Week {
   claim result.now == 0 and result.crew_at == some(0) and result.is_drive_free
   claim result.seed == seed and result.weather == Weather(seed)
@@ -217,6 +226,10 @@ pub fn Week.take_turn(edit self, move: Move) -> Report {
   }
 
   here = @crew_at else panic("the week is over")
+
+  // Every house has a section, so it takes an hour's work to earn a bill and its free drive.
+  prove @sites[here].job.roof.sections.size > 0 by { houses.every_roof_has_a_section() }
+  prove not @sites[here].job.roof.is_finished()
   if move is :work(task, at) {
     if calendar.is_night(@now) { fail TooDark {} }
     @sites[here].job.work(task, at, @now)
@@ -293,10 +306,21 @@ pub fn Week.drive_refusal(self, to: Size) -> DriveRefusal? {
   @curfew()
 }
 
-// True if that house's work, and the drive there, take more working hours than the week has left.
-// It's only advice for the player, so no rule asks it.
+// True if that house is unfinished, and its work and the drive there take more working hours than
+// the week has left.
+pub spec fn Week.is_out_of_reach(self, at: Int) -> Bool {
+  site = @sites.get(at) else return false
+  is_at_hand = @is_drive_free or (@crew_at is some(here) and here == at)
+  not site.job.roof.is_finished()
+    and site.job.roof.tasks_left() + (if is_at_hand { 0 } else { 1 })
+      > calendar.working_hours_left(@now)
+}
+
+// Whether the board marks that house. It's only advice for the player, so no rule asks it.
 pub fn Week.is_too_late_for(self, at: Size) -> Bool {
   require at < @sites.size
+
+  claim result == (@sites[at].stage is not :settled and @is_out_of_reach(at))
 
   site = @sites[at]
   drive = if @is_drive_free or @crew_at == some(at) { 0 } else { 1 }
