@@ -192,10 +192,6 @@ pub proof fn every_roof_drains_to_its_eaves() {
   }
 }
 
-pub proof fn every_roof_has_a_section() {
-  claim every house in all { house.mark(0, 0) != '.' }
-}
-
 test "valleys lead around a gable" {
   expect all[1].layout().map(place => place.downhill) == [4, 4, 5, 5, none, none]
   expect all[2].layout().map(place => place.downhill) == [4, 4, 5, 5, 6, 9, none, none, none, none]

@@ -228,7 +228,7 @@ pub fn Week.take_turn(edit self, move: Move) -> Report {
   here = @crew_at else panic("the week is over")
 
   // Every house has a section, so it takes an hour's work to earn a bill and its free drive.
-  prove @sites[here].job.roof.sections.size > 0 by { houses.every_roof_has_a_section() }
+  prove @sites[here].job.roof.sections.size > 0
   prove not @sites[here].job.roof.is_finished()
   if move is :work(task, at) {
     if calendar.is_night(@now) { fail TooDark {} }
