@@ -316,6 +316,14 @@ test "a house that ties with the hours left is finished in the week's last hour"
   expect state.week.now == 90 and state.week.sites[3].job.roof.is_finished()
 }
 
+test "reading the marks costs nothing" {
+  var state = App(7)
+  _ = view.press(edit state, "w".repeat(each(71, 77, 89, 90)))
+  before = copy state
+  expect view.press(edit state, "d").contains("TOO LATE")
+  expect not view.press(edit state, each("d", "\x1b")).contains("TOO LATE") and state == before
+}
+
 test "on Sunday night every house is marked but one that's settled" {
   var state = App(7)
   expect_after(edit state, "snsnsnsn\r{"w".repeat(82)}", ["0 hours left"])

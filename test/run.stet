@@ -35,7 +35,10 @@ fn main() {
   // Shingle that section, drive to the barn, and sit out the rest of the week there.
   terminal.add("nd".bytes)
   wait_for(terminal, edit screen, "The job board")
-  terminal.add("5{"w".repeat(88)}".bytes)
+  wait_for(terminal, edit screen, "6 hours of work")
+  terminal.add("5{"w".repeat(80)}d".bytes)
+  wait_for(terminal, edit screen, "TOO LATE")
+  terminal.add("d{"w".repeat(8)}".bytes)
   wait_for(terminal, edit screen, "Out of time")
   terminal.add("\r".bytes)
   wait_for(terminal, edit screen, "Dairy")
