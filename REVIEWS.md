@@ -30,3 +30,32 @@ the rules are closed.
 4. **Quitting doesn't always ask.** Ctrl-C drops a week at once, and so does `q` on Sunday night's
    bills (week 7: `w` 91 times, `q`). Neither shows the week's number, so a week that the game picked
    can't be replayed.
+
+## 2027-01-08, a second review, at 516a88a
+**No bug was found.** This one looked where the first didn't: at the picture, the arrows and the
+terminal.
+
+### What was tried
+- 300 whole weeks typed into the built program, a third of them with `NO_COLOR`, and resized about
+  3,700 times, from 80 by 24 to 200 by 60. One crew in four stripped all it could and left it open.
+  A new model agreed with about 125,000 job screens and 1,400 bills on the picture's labels, tarps,
+  drain arrows, water and ceilings. It also agreed on where each arrow key goes, which section comes
+  up, "Earned" at each bill, the week's pay and its closing line. Nothing was cut off.
+- The worst bill, with all five of the manse's ceilings down and 81 units leaking in one night.
+- Terminals of 1000 by 500 and of no stated size, `TERM` unset, `dumb`, `vt100` and `linux`, and
+  `LANG=C`. The question before quitting on a small terminal, and over the rules.
+- SIGTERM, SIGHUP, SIGINT and SIGQUIT, each of which put the terminal back. Closing the terminal,
+  redirecting just the input or just the output, and Ctrl-S, Ctrl-D and Ctrl-\\.
+- Four idle minutes, at under 1% of a core, and 300 replays in one run, in about 3 MB throughout.
+
+### For the owner to decide
+Both follow NOTES.md, but can cost a player a ceiling. The first review's four points still stand.
+
+1. **Mending takes the tarp off, and the player isn't told beforehand.** Week 25: `s o t`, and `w` 9
+   times. At 6pm the section is under a tarp and labeled "mend", and the warning says "0 sections
+   open". `m` leaves it open with no hour left to cover it, and after `w` the $400 parlor ceiling is
+   down. Only NOTES.md gives this rule. README.md and the rules page don't.
+2. **The warning of roofs open elsewhere comes too late to act on.** Week 16: `s d 2`, and `w` 9
+   times. At 6pm it says "1 section open (1 elsewhere)", with a 75% chance of rain, and the board
+   offers the drive. But `d 1` arrives at night, `t` is refused, and after `w` the parlor ceiling is
+   down. To tarp it, the crew had to leave at 5pm, before any warning.
