@@ -56,6 +56,13 @@ test "the rules say when lumber can be ordered" {
   expect rules.contains("The yard takes its last order at 1pm on Sunday.")
 }
 
+test "the rules say that a mend takes the tarp off" {
+  var state = app.App(1)
+  mend = view.press(edit state, "?").lines().first_where(line => line.contains("m mend"))
+    else panic("the rules have each key")
+  expect mend.contains("once its lumber has come") and mend.contains("takes the tarp off")
+}
+
 test "the rules explain driving" {
   var state = app.App(1)
   rules = view.press(edit state, "?").replace("│", "").words().list().join(" ")

@@ -208,3 +208,26 @@ test "the running total and the bill show each sum, and the header adds up the b
     expect screen.lines()[0].trim().ends_with("Earned {words.money(earned)}")
   }
 }
+
+const tarp_warning = "Mending takes tarp off"
+
+test "at 6pm I'm told that a mend takes the tarp off, and it still does" {
+  var state = App(25)
+  before = view.press(edit state, "sot{"w".repeat(9)}")
+  expect before.lines()[1].trim().starts_with("6pm") and before.contains(tarp_warning)
+  expect before.contains("with 0 sections open. Chance of rain tonight: 30%.")
+
+  after = view.press(edit state, "m")
+  expect after.contains("Dad fits new boards. Rain! 4 units leak in.")
+  expect after.contains("Open to the sky") and not after.contains(tarp_warning)
+}
+
+test "the word about the tarp comes with the tarp, and only while that section is up" {
+  var state = App(25)
+  open = view.press(edit state, "sowwww")
+  expect open.lines()[1].trim().starts_with("noon") and not open.contains(tarp_warning)
+  expect panel_words(open).contains("Open to the sky Rot: lumber is here")
+  expect view.press(edit state, "t").contains(tarp_warning)
+  expect not view.press(edit state, "\x1b[D").contains(tarp_warning)
+  expect view.press(edit state, "\x1b[C").contains(tarp_warning)
+}
