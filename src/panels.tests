@@ -1,9 +1,12 @@
+import random
 import extra/tui { Color, Frame }
 import ./app { App }
 import ./calendar
 import ./houses
 import ./roof { Section }
 import ./view
+
+const tarp_warning = "Mending takes tarp off"
 
 // The words in the panels to the right of the picture, on one line, without their borders.
 fn panel_words(screen: Str) -> Text {
@@ -34,6 +37,10 @@ fn expected_condition(section: Section, now: Int) -> Text {
   }
 }
 
+fn has_tarp_and_lumber(section: Section, now: Int) -> Bool {
+  section.surface is :tarped and section.visible_boards() is some(:ordered(due)) and due <= now
+}
+
 // What this rain would put in the room under a section, by every leak, if that section were open.
 fn drops_in_room(current: Job, at: Size, rain: Int) -> Int {
   sections = current.roof.sections
@@ -58,6 +65,8 @@ fn expected_panel(game: Week, current: Job, at: Size) -> Text {
     ) else true
     text.add(if is_supported { " Ready to shingle" } else { " Finish below it first" })
   }
+
+  if has_tarp_and_lumber(section, game.now) { text.add(" {tarp_warning}") }
 
   odds = game.odds(game.now)
   if odds.chance == 0 { return text }
@@ -209,8 +218,6 @@ test "the running total and the bill show each sum, and the header adds up the b
   }
 }
 
-const tarp_warning = "Mending takes tarp off"
-
 test "at 6pm I'm told that a mend takes the tarp off, and it still does" {
   var state = App(25)
   before = view.press(edit state, "sot{"w".repeat(9)}")
@@ -230,4 +237,46 @@ test "the word about the tarp comes with the tarp, and only while that section i
   expect view.press(edit state, "t").contains(tarp_warning)
   expect not view.press(edit state, "\x1b[D").contains(tarp_warning)
   expect view.press(edit state, "\x1b[C").contains(tarp_warning)
+}
+
+// The house and the number of each section that was under a tarp, and now lies open.
+fn uncovered(before: Week, after: Week) -> List<(Int, Int)> {
+  var found = List<(Int, Int)>()
+  for house, site in before.sites {
+    for at, was in site.job.roof.sections {
+      is_open = after.sites[house].job.roof.sections[at].surface is :open
+      if was.surface is :tarped and is_open { found.push((house, at)) }
+    }
+  }
+
+  found
+}
+
+test "on any house, no key uncovers a section unless the screen has said so of that section" {
+  set_time_limit(120s)
+  house = each(0..houses.all.size)
+  keys = "s s t t o m n w dd \r \x1b[A \x1b[B \x1b[C \x1b[D".split(' ').list()
+  var losses = 0, warnings_at_night = 0
+  for seed in 0..6 {
+    var state = App(u32(seed)), rng = random.new(seed)
+    var screen = view.press(edit state, "d{house + 1}")
+    while state.shown_job() is some(current) {
+      is_due = not state.is_showing_bill()
+        and has_tarp_and_lumber(current.roof.sections[state.selected], state.week.now)
+      expect screen.contains(tarp_warning) == is_due and not screen.contains("…")
+      if is_due and calendar.is_night(state.week.now) { warnings_at_night += 1 }
+
+      before = copy state
+      next = view.press(edit state, keys[rng.below(keys.size)])
+      for (site, at) in uncovered(before.week, state.week) {
+        expect screen.contains(tarp_warning)
+        expect before.shown_house() == some(site) and before.selected == at
+        losses += 1
+      }
+
+      screen = next
+    }
+  }
+
+  expect losses > 0 and warnings_at_night > 0
 }
