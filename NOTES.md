@@ -24,6 +24,7 @@
 13. Where I drive never changes the weather or any house's rot.
 14. A house that's marked too late can't be finished this week, whatever I do.
 15. Reading the board costs me nothing, and the mark never stops a drive or a move.
+16. A mend never takes off a tarp unless the screen has told me that it would.
 
 ## Other rules
 - The week is seven days of twelve hours, from 7am. Each night is one turn, in which nobody works,
@@ -64,6 +65,8 @@
   sooner. The clock alone closes the yard, whether or not a section could be finished.
 - Old shingles, tarps and new shingles all shed every drop. Tarps cost only their hour, and mending
   or shingling a section takes the tarp off that section alone.
+- The section's panel says that mending takes the tarp off whenever the section that's up is under a
+  tarp and its lumber is here, even at night. It says so of no other section.
 - A leak goes into the room under the section's column. Ceilings don't dry.
 - The section's panel warns when this turn's rain would ruin the ceiling with that section open,
   counting every leak into the room. Where other leaks add to it, it gives the room's total.

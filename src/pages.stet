@@ -15,7 +15,7 @@ pub fn rules() {
       """)
     ui.column(() => {
       key_row("s strip", "Opens the section, and shows any rot. Sags often hide it.")
-      key_row("m mend", "Replaces rotten boards, once their lumber has come.")
+      key_row("m mend", "Replaces rot once its lumber has come, and takes the tarp off.")
       key_row("n shingle", "Only at the gutter, or above a finished section.")
       key_row("t tarp", "Covers an open section, and the one on each side of it.")
       key_row("w wait", "Lets an hour, or the night, go by.")

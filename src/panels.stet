@@ -16,6 +16,7 @@ pub fn section(game: Week, current: Job, at: Size) {
   flow = runoff.pour(current.roof, odds.rain)
   threat = flow.reached[at]
   in_room = room_intake(current.roof.sections, flow, at)
+  can_mend = current.roof.refusal(:mend, at, game.now) is none
   ui.panel("Over the {ceiling.room.name.lower_ascii()}", height: :fill, padding: (1, 0), () => {
     (surface, boards) = words.condition(selected, game.now)
     ui.label(surface, style: palette.strong)
@@ -23,6 +24,8 @@ pub fn section(game: Week, current: Job, at: Size) {
     match current.roof.refusal(:shingle, at, game.now) {
       none => ui.label("Ready to shingle", style: palette.good)
       some(:unfinished_below) => ui.label("Finish below it first", style: palette.caution)
+      some(:still_rotten) if selected.surface is :tarped and can_mend =>
+        ui.label("Mending takes tarp off", style: palette.caution)
       else => ui.label("")
     }
 
