@@ -399,3 +399,34 @@ test "a story shows until its house is started, unless two other lines need the 
     }
   }
 }
+
+const early_warning = "Two hours of light"
+
+test "at 5pm I'm warned of a roof that's open elsewhere, in time to drive back and tarp it" {
+  var state = App(16)
+  warning = "{early_warning}: 1 section open elsewhere. Rain chance tonight: 75%."
+  at_four = view.press(edit state, "sd2{"w".repeat(7)}")
+  expect at_four.lines()[1].trim().starts_with("4pm") and not at_four.contains("tonight")
+  for keys in ["w", "d", "d"] {
+    screen = view.press(edit state, keys)
+    expect screen.lines()[1].trim().starts_with("5pm") and screen.contains(warning)
+  }
+
+  refused = view.press(edit state, "n")
+  expect refused.contains("The old shingles are still on") and refused.contains(warning)
+
+  back = view.press(edit state, "d1")
+  expect back.contains("Job 1/5") and not back.contains(early_warning)
+  expect back.contains("Last hour of light, with 1 section open. Chance of rain tonight: 75%.")
+
+  morning = view.press(edit state, "tw")
+  expect morning.contains("Tuesday") and morning.contains("32 = 32 gutter + 0 inside")
+}
+
+test "there's no warning at 5pm for the crew's own roof, or for one that's under a tarp" {
+  var state = App(16)
+  for keys in [each("s{"w".repeat(9)}", "std2{"w".repeat(7)}"), "d"] {
+    screen = view.press(edit state, keys)
+    expect screen.lines()[1].trim().starts_with("5pm") and not screen.contains("tonight")
+  }
+}
