@@ -359,6 +359,7 @@ test "with every roof stripped, the reports and the warning still fit, on any ho
 
   expect screens.all(screen => not screen.contains("…"))
   expect screens.any(screen => screen.contains("37 sections open ("))
+  expect screens.any(screen => screen.contains("33 sections open elsewhere."))
   expect screens.any(
     screen => screen.contains("297 units leaked in elsewhere, and 0 ceilings fell.")
   )
@@ -390,7 +391,8 @@ test "a story shows until its house is started, unless two other lines need the 
     if seen.week.crew_at is none or seen.is_showing_bill() { continue }
     var state = copy seen
     screen = view.press(edit state, keys)
-    others = [state.report is not none, state.notice is not none, state.week.now % 13 >= 11]
+    has_advice = state.week.now % 13 >= 11 or is_early_warning_due(state.week)
+    others = [state.report is not none, state.notice is not none, has_advice]
     for at, site in state.week.sites {
       is_due = state.week.crew_at == some(at)
         and site.stage is :unstarted
@@ -429,4 +431,80 @@ test "there's no warning at 5pm for the crew's own roof, or for one that's under
     screen = view.press(edit state, keys)
     expect screen.lines()[1].trim().starts_with("5pm") and not screen.contains("tonight")
   }
+}
+
+// The house and the number of each open section, on the unsettled houses other than the crew's.
+fn open_elsewhere(game: Week) -> List<(Size, Size)> {
+  var found = List<(Size, Size)>()
+  for house, site in game.sites {
+    if site.stage is :settled or game.crew_at == some(house) { continue }
+    for at, section in site.job.roof.sections {
+      if section.surface is :open { found.push((house, at)) }
+    }
+  }
+
+  found
+}
+
+fn is_early_warning_due(game: Week) -> Bool {
+  game.now % 13 == 10 and not open_elsewhere(game).is_empty()
+}
+
+fn expect_early_warning_just_when_due(state: App) {
+  game = state.week
+  screen = view.screen_of(state)
+  is_due = is_early_warning_due(game) and not state.is_showing_bill()
+  expect screen.contains(early_warning) == is_due and not screen.contains("…")
+  if not is_due { return }
+
+  sections = open_elsewhere(game).size.with_noun("section", "sections")
+  tonight = game.odds(game.now / 13 * 13 + 12).chance
+  expect screen.contains(": {sections} open elsewhere. Rain chance tonight: {tonight}%.")
+}
+
+test "the warning at 5pm is true, and is up just when it's due, whatever is pressed" {
+  set_time_limit(120s)
+  var warnings = 0, with_quote = 0, after_bill = 0
+  for seed in 0..12 {
+    for seen in view.states_of_roaming(u32(seed)) {
+      expect_early_warning_just_when_due(seen)
+      if seen.week.crew_at is none or seen.is_showing_bill() { continue }
+      expect_early_warning_just_when_due(App { ..seen, is_showing_board: true })
+      if seen.week.now % 13 != 10 { continue }
+      for keys in ["o", "m", "n", "?\r", "\x1b[A", "dd", "d1", "d2", "d3", "d4", "d5"] {
+        var state = copy seen
+        _ = view.press(edit state, keys)
+        expect_early_warning_just_when_due(state)
+      }
+
+      if not is_early_warning_due(seen.week) { continue }
+      warnings += 1
+      if try_quote(seen) { with_quote += 1 }
+      if seen.week.is_drive_free { after_bill += 1 }
+    }
+  }
+
+  expect warnings > with_quote > 0 and after_bill > 0
+}
+
+test "on any day, I hear of a section that's open elsewhere while I can still go and tarp it" {
+  set_time_limit(120s)
+  var days = Set<Int>()
+  for seed in 0..12 {
+    for seen in view.states_of_roaming(u32(seed)) {
+      if seen.week.now % 13 != 10 or seen.is_showing_bill() { continue }
+      for (house, at) in open_elsewhere(seen.week) {
+        var state = copy seen
+        expect view.press(edit state, "").contains("open elsewhere")
+        _ = view.press(edit state, "d{house + 1}")
+        state.selected = at
+        _ = view.press(edit state, "t")
+        expect state.week.sites[house].job.roof.sections[at].surface is :tarped
+        expect state.week.now / 13 == seen.week.now / 13
+        _ = days.add(seen.week.now / 13)
+      }
+    }
+  }
+
+  expect days.size == 7
 }
