@@ -25,6 +25,8 @@
 14. A house that's marked too late can't be finished this week, whatever I do.
 15. Reading the board costs me nothing, and the mark never stops a drive or a move.
 16. A mend never takes off a tarp unless the screen has told me that it would.
+17. If a section is open on another house at 5pm, I'm warned then, with the true count and tonight's
+    chance.
 
 ## Other rules
 - The week is seven days of twelve hours, from 7am. Each night is one turn, in which nobody works,
@@ -76,6 +78,9 @@
 - The warning of the night stays on a job's screen, and on the board, for all of its 6pm turn, along
   with any answer to an order or a refused key. It counts the open sections of all unsettled houses,
   and says how many of those are elsewhere, if any.
+- At 5pm there's a warning just when a section is open on an unsettled house other than the crew's.
+  It stays up as the one at 6pm does, and counts only those sections. Neither shows on a bill, and
+  after a free drive both count from the house that the crew is now at.
 - At night, a job's screen always has the hint to press w.
 - A house's story shows until it's started, whenever the report, the warning, the hint and any
   answer leave two of the three lines below the picture.

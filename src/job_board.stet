@@ -15,8 +15,7 @@ pub fn show(game: Week, here: Size) {
   ui.column(height: :fixed(3), () => {
     ui.label("The crew is at house {here + 1}: {game.sites[here].job.house.name}.")
     ui.label(fare(game))
-    if words.is_dusk(game.now) {
-      warning = words.night_warning(game, here)
+    if words.night_warning(game, here) is some(warning) {
       ui.label(warning.text, style: warning.style)
     }
   })

@@ -136,18 +136,25 @@ pub fn leaks_elsewhere(report: Report, game: Week, here: Size) -> Text? {
   "{units} leaked in elsewhere, and {fallen.with_noun("ceiling", "ceilings")} fell."
 }
 
-pub fn is_dusk(now: Time) -> Bool { calendar.is_night(now + 1) }
+// There's always one at 6pm. A roof elsewhere takes an hour's drive before its hour's work, so one
+// that's open is warned of at 5pm too.
+pub fn night_warning(game: Week, here: Size) -> Run? {
+  tonight = calendar.next_morning(game.now) - 1
 
-pub fn night_warning(game: Week, here: Size) -> Run {
   // A house that's settled by now is finished, so it has nothing open.
   total = game.sites.sum(site => site.job.roof.count(:open))
   elsewhere = total - game.sites[here].job.roof.count(:open)
   open = total.with_noun("section", "sections")
-  chance = game.odds(game.now + 1).chance
-  text = if elsewhere == 0 {
-    "Last hour of light, with {open} open. Chance of rain tonight: {chance}%."
-  } else {
-    "Last hour of light: {open} open ({elsewhere} elsewhere). Rain chance tonight: {chance}%."
+  chance = game.odds(tonight).chance
+  text = match calendar.hours_between(game.now, tonight) {
+    1 if elsewhere == 0 =>
+      "Last hour of light, with {open} open. Chance of rain tonight: {chance}%."
+    1 => "Last hour of light: {open} open ({elsewhere} elsewhere). Rain chance tonight: {chance}%."
+    2 if elsewhere > 0 => {
+      away = elsewhere.with_noun("section", "sections")
+      "Two hours of light: {away} open elsewhere. Rain chance tonight: {chance}%."
+    }
+    else => return none
   }
 
   Run { text, style: palette.caution }
@@ -181,7 +188,7 @@ pub fn narration(state: App, here: Size) -> List<Run> {
 fn advice_lines(state: App, here: Size) -> List<Run> {
   game = state.week
   var lines = List<Run>()
-  if is_dusk(game.now) { lines.push(night_warning(game, here)) }
+  if night_warning(game, here) is some(warning) { lines.push(warning) }
 
   // The answer to work at night has the hint in it already.
   if calendar.is_night(game.now) and state.notice != some(:too_dark) {

@@ -359,7 +359,7 @@ test "with every roof stripped, the reports and the warning still fit, on any ho
 
   expect screens.all(screen => not screen.contains("…"))
   expect screens.any(screen => screen.contains("37 sections open ("))
-  expect screens.any(screen => screen.contains("33 sections open elsewhere."))
+  expect screens.any(screen => screen.contains("31 sections open elsewhere."))
   expect screens.any(
     screen => screen.contains("297 units leaked in elsewhere, and 0 ceilings fell.")
   )
@@ -464,7 +464,7 @@ fn expect_early_warning_just_when_due(state: App) {
 
 test "the warning at 5pm is true, and is up just when it's due, whatever is pressed" {
   set_time_limit(120s)
-  var warnings = 0, with_quote = 0, after_bill = 0
+  var warnings = 0, with_quote = 0
   for seed in 0..12 {
     for seen in view.states_of_roaming(u32(seed)) {
       expect_early_warning_just_when_due(seen)
@@ -480,11 +480,25 @@ test "the warning at 5pm is true, and is up just when it's due, whatever is pres
       if not is_early_warning_due(seen.week) { continue }
       warnings += 1
       if try_quote(seen) { with_quote += 1 }
-      if seen.week.is_drive_free { after_bill += 1 }
     }
   }
 
-  expect warnings > with_quote > 0 and after_bill > 0
+  expect warnings > with_quote > 0
+}
+
+test "after a bill at 5pm, the warning follows the crew through its free drives" {
+  var state = App(7)
+  for (keys, is_due) in [
+    ("d3sd1{"sn".repeat(4)}", false),  // the cottage's bill
+    ("\r", false),                     // back at the farmhouse, which has the open section
+    ("d2", true),
+    ("d5", true),
+    ("d3", false),
+  ] {
+    expect view.press(edit state, keys).contains("1 section open elsewhere") == is_due
+    expect state.week.now == 10
+    expect_early_warning_just_when_due(state)
+  }
 }
 
 test "on any day, I hear of a section that's open elsewhere while I can still go and tarp it" {
