@@ -342,3 +342,30 @@ test "the figure and the mark fit beside the longest facts and a loss in the tho
     │     $400 bonus, 0 of 10 shingled, 10 open, lumber by night 15 hours of work  │
     """
 }
+
+// Presses the keys, and reads the hours left, and the cottage's figure and mark.
+fn cottage_after(edit state: App, keys: Str) -> (Int, Int?, Bool) {
+  hours_left = view.press(edit state, keys).words().get(1)?.to_int() else panic("there's a header")
+  (hours_left, figure_of(state, 1), marked(state).has(1))
+}
+
+test "rot in sight with no lumber marks a house once the yard has closed, and work goes on" {
+  var state = App(25)
+  expect cottage_after(edit state, "stsnst{"w".repeat(78)}") == (6, some(5), false)
+  expect cottage_after(edit state, "w") == (5, some(5), true)
+  expect_after(edit state, "s", ["4 hours left", "Jo strips it"])
+}
+
+test "rot that has its lumber doesn't mark a house, which can still be finished" {
+  var state = App(25)
+  expect cottage_after(edit state, "sotsnst{"w".repeat(79)}") == (5, some(5), false)
+  expect entry_of(state, 1).contains("lumber is here")
+  expect_after(edit state, "mnnsn", ["Job done", "Your pay $870"])
+}
+
+test "after the yard has closed, hidden rot marks a house only once it's found" {
+  var state = App(25)
+  expect cottage_after(edit state, "\x1b[Dsn\x1b[D\x1b[Asn{"w".repeat(81)}") == (5, some(4), false)
+  expect cottage_after(edit state, "s") == (4, some(4), true)
+  expect_after(edit state, "", ["Jo strips it: rot!"])
+}
