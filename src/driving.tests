@@ -2,6 +2,7 @@
 import random
 import ./calendar
 import ./houses
+import ./roof { Task }
 import ./runoff
 import ./week { Stage, Week }
 
@@ -107,6 +108,71 @@ test "a house that's marked too late stays marked, and is never finished" (
   }
 
   for at in marked { expect not game.sites[at].job.roof.is_finished() }
+}
+
+// Whether a crew that goes straight there, and never wastes an hour, finishes that house.
+fn can_finish(take game: Week, house: Size) -> Bool {
+  _ = game.drive(house) catch _ { none }
+  while game.crew_at == some(house) {
+    game.order_lumber() catch _ {}
+    covering = copy game.sites[house].job.roof
+    var move = week.Move.wait
+    for at in 0..covering.sections.size {
+      for task in [Task.strip, Task.mend, Task.shingle] {
+        if covering.refusal(task, at, game.now) is none { move = :work(task, at) }
+      }
+    }
+
+    _ = game.take_turn(if calendar.is_night(game.now) { :wait } else { move })
+  }
+
+  game.sites[house].job.roof.is_finished()
+}
+
+// It's 2pm on Sunday, and that house has been left a few hours short of finished. The crew may have
+// neglected to order for some rot, and may have driven off, but no lumber is on its way.
+fn nearly_finished(seed: u32, house: Size) -> Week {
+  var game = Week(seed), rng = random.new(seed)
+  _ = game.drive(house) catch _ { none }
+  hours = 2 + rng.below(5)
+  while game.now < 78 and game.sites[house].job.roof.hours_of_work() > hours {
+    if rng.below(8) == 0 {
+      game.order_lumber() catch _ {}
+    }
+
+    _ = game.take_turn(week.hasty_move(game, edit rng))
+  }
+
+  _ = game.drive(if rng.below(2) == 0 { house } else { rng.below(5) }) catch _ { none }
+  after_waiting(game, 85 - game.now)
+}
+
+fn with_hidden_rot(game: Week, has_rot: Bool) -> Week {
+  week.with_secrets(game, List.filled(91, has_rot), List.filled(91, false), none)
+}
+
+test "once the yard has closed, an unmarked house can be finished, unless it hides rot" {
+  set_time_limit(120s)
+  house = each(0..houses.all.size)
+  var finished = 0, lost_with_time_to_spare = 0
+  for seed in 0..100 {
+    var game = with_hidden_rot(nearly_finished(u32(seed), house), false)
+    while game.crew_at is not none {
+      is_marked = game.is_too_late_for(house)
+      expect is_marked == not can_finish(game, house)
+      expect is_marked == with_hidden_rot(game, true).is_too_late_for(house)
+
+      hours = game.sites[house].job.roof.hours_of_work()
+      if is_marked and hours < calendar.working_hours_left(game.now) {
+        lost_with_time_to_spare += 1
+      }
+
+      if not is_marked { finished += 1 }
+      game = after_waiting(game, 1)
+    }
+  }
+
+  expect finished > 0 and lost_with_time_to_spare > 0
 }
 
 // A slow model of one house's books, which never asks for a bill.

@@ -17,8 +17,11 @@ fn tasks_left(covering: Roof) -> Int {
 }
 
 // A slow model of the mark, which spends the week's working hours one at a time.
-fn runs_out_of_time(game: Week, at: Size) -> Bool {
+fn is_past_saving(game: Week, at: Size) -> Bool {
   if game.sites[at].stage is :settled { return false }
+  has_rot = game.sites[at].job.roof.sections.any(each => each.visible_boards() == some(:rotten))
+  if has_rot and game.now > 6 * 13 + 6 { return true }  // after 1pm on Sunday
+
   var needed = tasks_left(game.sites[at].job.roof)
   if game.crew_at != some(at) and not game.is_drive_free { needed += 1 }
   for turn in game.now..91 {
@@ -39,7 +42,7 @@ fn expected_facts(game: Week, at: Size) -> Text {
   sections = current.roof.sections
   pay = words.money(current.bill().total())
   crew = if game.crew_at == some(at) { " ← the crew" } else { "" }
-  mark = if runs_out_of_time(game, at) { " ** TOO LATE **" } else { "" }
+  mark = if is_past_saving(game, at) { " ** TOO LATE **" } else { "" }
   books = if game.sites[at].stage is :settled { "settled for {pay}" } else { "{pay} so far" }
   shingled = sections.count(section => section.surface is :shingled)
   open = sections.count(section => section.surface is :open)

@@ -307,9 +307,11 @@ pub fn Week.drive_refusal(self, to: Size) -> DriveRefusal? {
 }
 
 // True if that house is unfinished, and its work and the drive there take more working hours than
-// the week has left.
+// the week has left, or it has rot in sight that lumber can no longer be ordered for. Turn 85 is
+// 2pm on Sunday.
 pub spec fn Week.is_out_of_reach(self, at: Int) -> Bool {
   site = @sites.get(at) else return false
+  if @now >= 85 and site.job.roof.rot_in_sight() > 0 { return true }
   is_at_hand = @is_drive_free or (@crew_at is some(here) and here == at)
   not site.job.roof.is_finished()
     and site.job.roof.tasks_left() + (if is_at_hand { 0 } else { 1 })
