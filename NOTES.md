@@ -44,7 +44,9 @@
   do, and one for each mend of rot in sight, whether or not its lumber is ordered.
 - An unsettled house is marked too late when those hours, plus the drive, are more than the working
   hours left. The drive counts as none if the crew is there or driving is free, and otherwise as one,
-  even at an hour when it would be refused.
+  even at an hour when it would be refused. From 2pm on Sunday, when the yard has closed, it's also
+  marked if it has rot in sight with no lumber ordered. That adds nothing to its hours, and lumber
+  that's on its way never counts toward the mark.
 - A drive takes one working hour, whose rain falls. It's refused to a settled house, to the crew's
   own, at night and at 6pm on Sunday, and the first of those reasons that applies is given.
 - From the week's start, and from each bill, until the next turn is taken, a drive takes no time and

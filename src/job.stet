@@ -100,6 +100,7 @@ pub fn Job.work(edit self, task: Task, at: Size, now: Time) {
   claim if fails { self == old self }
   claim if succeeds { @roof.is_after_work(old @roof, task, at) }
   claim @roof.tasks_left() >= (old @roof).tasks_left() - 1
+  claim @roof.rot_in_sight() >= (old @roof).rot_in_sight()
   claim @ceilings == old @ceilings and @lumber_cost == old @lumber_cost
 
   @roof.work(task, at, now)

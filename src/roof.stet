@@ -271,6 +271,9 @@ pub fn Roof.work(edit self, task: Task, at: Size, now: Time) {
   // An hour's work does no more than one of the tasks that are left.
   claim @tasks_left() >= (old self).tasks_left() - 1
 
+  // No work gets rid of rot that has no lumber ordered.
+  claim @rot_in_sight() >= (old self).rot_in_sight()
+
   // No work opens any section but the one that it's done on.
   claim every other in 0..@sections.size {
     if @sections[other].surface is :open { other == at or (old @sections)[other].surface is :open }

@@ -325,9 +325,12 @@ pub fn Week.is_too_late_for(self, at: Size) -> Bool {
   claim result == (@sites[at].stage is not :settled and @is_out_of_reach(at))
 
   site = @sites[at]
+  if site.stage is :settled { return false }
+  needs_lumber = site.job.lumber_quote() is not none
+  if needs_lumber and not job.is_yard_open(@now) { return true }
+
   drive = if @is_drive_free or @crew_at == some(at) { 0 } else { 1 }
-  site.stage is not :settled
-    and site.job.roof.hours_of_work() + drive > calendar.working_hours_left(@now)
+  site.job.roof.hours_of_work() + drive > calendar.working_hours_left(@now)
 }
 
 // Returns the hour that the drive took, or none if it was free.
