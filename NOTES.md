@@ -1,9 +1,7 @@
 # Notes
 
 ## Open questions about the spec
-- Should the board's hours of work count mends for rot that's still hidden? The ticket asks for "each
-  mend still to be done", but that would give the rot away, against rule 8. So only rot in sight is
-  counted, and a house that isn't marked too late may turn out to be once it's stripped.
+None.
 
 ## Rules that must always hold
 1. New shingles go on only above a finished section, or at the roof's edge.
@@ -22,7 +20,8 @@
 11. I never pay for lumber that comes with fewer than two working hours left in the week.
 12. Rain treats a roof that I've left exactly as if the crew were waiting there.
 13. Where I drive never changes the weather or any house's rot.
-14. A house that's marked too late can't be finished this week, whatever I do.
+14. A house that's marked too late can't be finished this week, whatever I do. The board's hours and
+    its mark go only by rot in sight, so they never give away hidden rot.
 15. Reading the board costs me nothing, and the mark never stops a drive or a move.
 16. A mend never takes off a tarp unless the screen has told me that it would.
 17. If a section is open on another house at 5pm, I'm warned then, with the true count and tonight's
@@ -41,7 +40,8 @@
   bonus, its shingled and open sections, and its pay so far or that it's settled. If unmended rot
   there has lumber ordered, it says that some is here, or else when the first comes.
 - Each unsettled house on the board has its hours of work: one for each strip and shingling still to
-  do, and one for each mend of rot in sight, whether or not its lumber is ordered.
+  do, and one for each mend of rot in sight, whether or not its lumber is ordered. The board says
+  that hidden rot is left out.
 - An unsettled house is marked too late when those hours, plus the drive, are more than the working
   hours left. The drive counts as none if the crew is there or driving is free, and otherwise as one,
   even at an hour when it would be refused. From 2pm on Sunday, when the yard has closed, it's also

@@ -221,18 +221,28 @@ fn Roof.is_supported(self, at: Size) -> Bool {
   @sections[below].surface is :shingled
 }
 
-// Two roofs that differ only under their worn shingles give the same answers about each section.
-pub proof fn hidden_rot_stays_hidden(one: Roof, other: Roof, task: Task, at: Size, now: Time) {
-  require at < one.sections.size and other.sections.size == one.sections.size
-  require every index, section in one.sections {
+// True if the two roofs differ only under their worn shingles.
+pub spec fn Roof.looks_like(self, other: Roof) -> Bool {
+  other.sections.size == @sections.size and every index, section in @sections {
     twin = other.sections[index]
     twin
       == if section.surface is :worn { Section { ..section, boards: twin.boards } } else { section }
   }
+}
+
+// Two roofs that look alike give the same answers about each section.
+pub proof fn hidden_rot_stays_hidden(one: Roof, other: Roof, task: Task, at: Size, now: Time) {
+  require at < one.sections.size and one.looks_like(other)
 
   claim one.sections[at].visible_boards() == other.sections[at].visible_boards()
   claim one.sections[at].needs_lumber() == other.sections[at].needs_lumber()
   claim one.refusal(task, at, now) == other.refusal(task, at, now)
+}
+
+// Nor can they be told apart by the work or the lumber that they're known to need.
+pub proof fn hidden_rot_adds_no_work(one: Roof, other: Roof) {
+  require one.looks_like(other)
+
   claim one.rot_in_sight() == other.rot_in_sight()
   claim one.hours_of_work() == other.hours_of_work()
 }

@@ -55,6 +55,14 @@ test "the board and a drive give away only the rain that falls on the way" {
   }
 }
 
+// The cottage has the hours that it needs, so rot in sight is all that would mark it.
+test "once the yard has closed, the board still doesn't give away hidden rot" {
+  var state = App(25)
+  _ = view.press(edit state, "\x1b[Dsn\x1b[D\x1b[Asn{"w".repeat(each(81, 82))}")
+  expect not state.week.is_too_late_for(0)
+  for twin in twins(state, none) { expect frames(twin, "d") == frames(state, "d") }
+}
+
 test "a key that takes no time gives nothing away, and a move only its own section and turn" {
   set_time_limit(120s)
   keys = each("s", "m", "n", "t", "w", "o", "\x1b[A")

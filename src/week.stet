@@ -333,6 +333,18 @@ pub fn Week.is_too_late_for(self, at: Size) -> Bool {
   site.job.roof.hours_of_work() + drive > calendar.working_hours_left(@now)
 }
 
+// Two weeks that differ only in what a house's worn shingles hide give it the same mark.
+pub proof fn mark_ignores_hidden_rot(one: Week, other: Week, at: Size) {
+  require at < one.sites.size and one.sites[at].stage == other.sites[at].stage
+  require one.sites[at].job.roof.looks_like(other.sites[at].job.roof)
+  require one.now == other.now and one.crew_at == other.crew_at
+  require one.is_drive_free == other.is_drive_free
+
+  claim one.is_too_late_for(at) == other.is_too_late_for(at)
+
+  roof.hidden_rot_adds_no_work(one.sites[at].job.roof, other.sites[at].job.roof)
+}
+
 // Returns the hour that the drive took, or none if it was free.
 pub fn Week.drive(edit self, to: Size) -> Report? {
   require to < @sites.size
