@@ -160,6 +160,27 @@ test "quitting asks first once the week is under way" {
   expect not press(edit state, "wn").contains("Give up") and state.week.now == 1
 }
 
+// Types the keys all at once, and returns the screen, or none if the game has quit.
+fn press_or_quit(edit state: App, keys: Str, size: (Int, Int) = (80, 24)) -> Text? {
+  var session = ui.Session.new(size)
+  session.send_keys(keys)
+  frame = session.render((edit provider) => with ui.View = edit provider { show(edit state) })
+  if session.has_quit() { none } else { frame.text() }
+}
+
+test "q asks first on the week's last bill, and quits at once on the books" {
+  var state = App(7)
+  bill = press(edit state, "w".repeat(91))
+  question = press_or_quit(edit state, "q") else ""
+  expect bill.contains("Your pay") and question.contains("week 7?")
+  expect press_or_quit(edit state, "\r") == some(question)
+  expect press_or_quit(edit state, "n") == some(bill)
+
+  books = press(edit state, "\r").words().list().join(" ")
+  expect books.contains("The books for week 7") and books.contains("The week's pay $0")
+  expect press_or_quit(edit state, "q") is none
+}
+
 test "the week ends with the books, and can be replayed" {
   var state = App(2)
   screen = press(edit state, "{left}sn{"w".repeat(100)}\r")
