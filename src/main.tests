@@ -25,6 +25,14 @@ test "Ctrl-C isn't a success" {
   expect main() == 130
 }
 
+test "Ctrl-C quits at once from a job, the board, a bill, the question and the books" {
+  run_as_written()
+  week = "w".repeat(91)
+  Stdin.after(1s, "\r" + each("s", "sd", "sq", week, "{week}q", "{week}\r"))
+  Stdin.after(2s, "\x03")
+  expect main() == 130 and Terminal.mode is :normal
+}
+
 test "the terminal is put back after SIGTERM" {
   run_as_written()  // If the signal were lost, the program would rightly keep running.
   Signals.after(1s, :term)

@@ -181,6 +181,49 @@ test "q asks first on the week's last bill, and quits at once on the books" {
   expect press_or_quit(edit state, "q") is none
 }
 
+// It goes by what the player has seen, which is a week with all its hours, or else the books.
+fn expect_safe_quit(before: App, size: (Int, Int)) {
+  seen = screen_of(App { ..before, is_showing_rules: false })
+  has_nothing_to_lose = seen.contains("84 hours left") or seen.contains("The books for week")
+  var state = copy before
+  screen = press(edit state, "", size)
+  question = press_or_quit(edit state, "q", size)
+  expect (question is none) == has_nothing_to_lose
+  if question is none { return }
+
+  expect question is some(text) and text.contains("week {before.week.seed}?")
+  for no in ["n", "\x1b"] {
+    state = copy before
+    expect press_or_quit(edit state, "qq\rwd1smto?pr{left}{no}", size) == some(screen)
+    expect state == before
+  }
+
+  expect press_or_quit(edit state, "qy", size) is none
+}
+
+fn expect_safe_quit_on_each_page(state: App) {
+  expect_safe_quit(state, (80, 24))
+  expect_safe_quit(state, (60, 12))
+  if state.week.job() is none or state.is_showing_bill() { return }
+  expect_safe_quit(App { ..state, is_showing_board: true }, (80, 24))
+  expect_safe_quit(App { ..state, is_showing_rules: true }, (80, 24))
+}
+
+test "q asks on every screen from the first turn to the books, and declining changes nothing" {
+  set_time_limit(120s)
+  for step, state in states_of_each_week() {
+    is_mid_job = state.week.now > 1 and state.week.job() is not none and not state.is_showing_bill()
+    if not is_mid_job or step % 10 == 0 { expect_safe_quit_on_each_page(state) }
+  }
+}
+
+test "q asks on the bill of a job that ends the week before Sunday night" {
+  var state = App(7)
+  expect press(edit state, "snsnsns{"w".repeat(82)}n").contains("Job done")
+  expect state.week.now == 90 and state.week.job() is none
+  expect_safe_quit_on_each_page(state)
+}
+
 test "the week ends with the books, and can be replayed" {
   var state = App(2)
   screen = press(edit state, "{left}sn{"w".repeat(100)}\r")
