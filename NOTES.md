@@ -98,6 +98,7 @@ None.
   and d "go".
 - For a week's pay of $1 to $2,999, the books end with the plasterer's thanks if a ceiling was ruined
   on any job, and otherwise with a line about a lean week. The other closing lines go by pay alone.
-- Nothing is saved, so quitting a week that's under way asks first. The question gives the week's
-  number, so that an abandoned week can be replayed.
+- Nothing is saved, so q asks first from the week's first turn until the books are on the screen,
+  and gives the week's number to replay it by. n or Esc puts me back just where I was, and no other
+  key works behind the question. Before the first turn and on the books, q quits at once.
 - On a terminal that's too small, the game pauses until it's enlarged.

@@ -86,10 +86,10 @@ fn key_line(state: App) {
   })
 }
 
-// A week isn't saved, and q is next to w, so this asks before dropping one that's under way.
+// A week isn't saved, and q is next to w, so this asks from its first turn until its books are up.
 fn quit_key(edit state: App) {
   if not ui.is_pressed(:char('q'), help: "quit") { return }
-  if state.week.now > 0 and state.week.job() is not none {
+  if state.week.now > 0 and state.shown_house() is not none {
     state.is_confirming_quit = true
   } else {
     ui.quit()
@@ -99,7 +99,8 @@ fn quit_key(edit state: App) {
 fn quit_dialog(edit state: App) {
   ui.dialog("quit", "Give up on week {state.week.seed}?", () => {
     if ui.is_pressed(:char('y'), help: "quit") { ui.quit() }
-    if ui.is_pressed(:char('n'), help: "keep roofing") or ui.is_pressed(:escape) {
+    staying = if state.week.job() is none { "go back" } else { "keep roofing" }
+    if ui.is_pressed(:char('n'), help: staying) or ui.is_pressed(:escape) {
       state.is_confirming_quit = false
     }
 

@@ -117,6 +117,7 @@ test "the line of keys has the arrows just while they pick a section" {
     ("sq", "y quit  n keep roofing"),
     ("sqn", roofing_line),
     ("w".repeat(91), "enter pack up the truck  q quit"),
+    ("{"w".repeat(91)}q", "y quit  n go back"),
     ("{"w".repeat(91)}\r", "p play a new week  r replay this one  q quit"),
   )
   var state = App(1)

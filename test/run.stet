@@ -40,7 +40,11 @@ fn main() {
   wait_for(terminal, edit screen, "TOO LATE")
   terminal.add("d{"w".repeat(8)}".bytes)
   wait_for(terminal, edit screen, "Out of time")
-  terminal.add("\r".bytes)
+
+  // A slip onto q doesn't lose the bills or the books.
+  terminal.add("q".bytes)
+  wait_for(terminal, edit screen, "Give up on week 2?")
+  terminal.add("n\r".bytes)
   wait_for(terminal, edit screen, "Dairy")
   terminal.add("\r".bytes)
   wait_for(terminal, edit screen, "1 of 4 shingled, 0 ceilings ruined")
