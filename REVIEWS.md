@@ -59,3 +59,8 @@ Both follow NOTES.md, but can cost a player a ceiling. The first review's four p
    times. At 6pm it says "1 section open (1 elsewhere)", with a 75% chance of rain, and the board
    offers the drive. But `d 1` arrives at night, `t` is refused, and after `w` the parlor ceiling is
    down. To tarp it, the crew had to leave at 5pm, before any warning.
+
+## What the owner decided
+The ticket "Warn me while I can still save the ceiling" settled all six points above. Hidden rot
+stays out of the board, an order still covers all the rot in sight, and Ctrl-C still quits at once.
+The rest were changed, as README.md and NOTES.md now say.
