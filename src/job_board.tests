@@ -1,11 +1,10 @@
 import ./app { App }
 import ./calendar
+import ./player { escape, expect_after, left, one_line, press, up }
 import ./view
 
-// The board's words on one line, without its border. It's closed again.
-fn read_board(take state: App) -> Text {
-  view.press(edit state, "d").replace("│", "").words().list().join(" ")
-}
+// The job board's words, on one line.
+fn read_board(take state: App) -> Text { one_line(press(edit state, "d")) }
 
 // A slow model of the figure, which counts each kind of task by itself.
 fn tasks_left(covering: Roof) -> Int {
@@ -95,10 +94,10 @@ test "the board tells the truth about each house and about a drive, all week" {
 
 test "the board has the forecast, and nothing happens behind it until d or Esc closes it" {
   var state = App(25)
-  site = view.press(edit state, "ss")
+  site = press(edit state, "ss")
   before = copy state
-  expect view.press(edit state, "dsmntow06\r\x1b[A").lines()[..4] == site.lines()[..4]
-  expect view.press(edit state, each("d", "\x1b")) == site and state == before
+  expect press(edit state, "dsmntow06\r{up}").lines()[..4] == site.lines()[..4]
+  expect press(edit state, each("d", escape)) == site and state == before
 }
 
 test "a number closes the board, and each refused drive is explained and costs nothing" {
@@ -109,30 +108,23 @@ test "a number closes the board, and each refused drive is explained and costs n
     ("w".repeat(89), 2, "It's too late to drive. This is the week's last hour."),
   )
   var state = App(7)
-  _ = view.press(edit state, keys)
+  _ = press(edit state, keys)
   before = copy state.week
-  screen = view.press(edit state, "d{number}")
+  screen = press(edit state, "d{number}")
   expect screen.contains(answer) and not screen.contains("job board") and state.week == before
 }
 
 test "there's no board over a bill or the books, and no drive without the board" {
   var state = App(7)
-  _ = view.press(edit state, each("", "snsnsnsn", "{"w".repeat(91)}\r"))
+  _ = press(edit state, each("", "snsnsnsn", "{"w".repeat(91)}\r"))
   before = copy state
-  _ = view.press(edit state, if state.week.now == 0 { "2" } else { "d2" })
+  _ = press(edit state, if state.week.now == 0 { "2" } else { "d2" })
   expect state == before
-}
-
-// Presses the keys, and looks for each part on the screen, with runs of spaces as one.
-fn expect_after(edit state: App, keys: Str, parts: [Str]) {
-  screen = view.press(edit state, keys).replace("│", "").words().list().join(" ")
-  for part in parts { expect screen.contains(part) }
-  expect not screen.contains("…")
 }
 
 fn expect_on_board(edit state: App, parts: [Str]) {
   expect_after(edit state, "d", parts)
-  _ = view.press(edit state, "d")
+  _ = press(edit state, "d")
 }
 
 test "the crew may start anywhere for free, and a later drive takes an hour" {
@@ -228,7 +220,7 @@ test "a crew that never drives goes from the cottage to the bungalow" {
 
 // The two lines that the board has for that house.
 fn entry_of(take state: App, number: Int) -> Text {
-  lines = view.press(edit state, "d").lines()
+  lines = press(edit state, "d").lines()
   at = lines.find_where(line => line.starts_with("│  {number}  ")) else panic("it's on the board")
   "{lines[at]}\n{lines[at + 1]}"
 }
@@ -247,7 +239,7 @@ fn figure_of(state: App, number: Int) -> Int? {
 fn cottage_figures(edit state: App, runs: [Str]) -> List<Int?> {
   var figures = List<Int?>()
   for keys in runs {
-    _ = view.press(edit state, keys)
+    _ = press(edit state, keys)
     figures.push(figure_of(state, 1))
   }
 
@@ -310,10 +302,10 @@ test "a free drive adds no hour" {
 
 test "a house that ties with the hours left is finished in the week's last hour" {
   var state = App(7)
-  _ = view.press(edit state, "{"w".repeat(70)}d4")
+  _ = press(edit state, "{"w".repeat(70)}d4")
   while not state.is_showing_bill() {
     expect not marked(state).has(4)
-    _ = view.press(edit state, if calendar.is_night(state.week.now) { "w" } else { "ns" })
+    _ = press(edit state, if calendar.is_night(state.week.now) { "w" } else { "ns" })
   }
 
   expect state.week.now == 90 and state.week.sites[3].job.roof.is_finished()
@@ -321,10 +313,10 @@ test "a house that ties with the hours left is finished in the week's last hour"
 
 test "reading the marks costs nothing" {
   var state = App(7)
-  _ = view.press(edit state, "w".repeat(each(71, 77, 89, 90)))
+  _ = press(edit state, "w".repeat(each(71, 77, 89, 90)))
   before = copy state
-  expect view.press(edit state, "d").contains("TOO LATE")
-  expect not view.press(edit state, each("d", "\x1b")).contains("TOO LATE") and state == before
+  expect press(edit state, "d").contains("TOO LATE")
+  expect not press(edit state, each("d", escape)).contains("TOO LATE") and state == before
 }
 
 test "on Sunday night every house is marked but one that's settled" {
@@ -339,7 +331,7 @@ test "the figure and the mark fit beside the longest facts and a loss in the tho
   state.drive(2)
   for at in 0..10 { state.take_turn(:work(:strip, at)) }
   while state.week.now < 73 { state.take_turn(:wait) }
-  _ = view.press(edit state, "oww")
+  _ = press(edit state, "oww")
   expect entry_of(state, 3) == """
     │  3  Lindqvist farmhouse  ← the crew      ** TOO LATE **      -$1,710 so far  │
     │     $400 bonus, 0 of 10 shingled, 10 open, lumber by night 15 hours of work  │
@@ -348,7 +340,7 @@ test "the figure and the mark fit beside the longest facts and a loss in the tho
 
 // Presses the keys, and reads the hours left, and the cottage's figure and mark.
 fn cottage_after(edit state: App, keys: Str) -> (Int, Int?, Bool) {
-  hours_left = view.press(edit state, keys).words().get(1)?.to_int() else panic("there's a header")
+  hours_left = press(edit state, keys).words().get(1)?.to_int() else panic("there's a header")
   (hours_left, figure_of(state, 1), marked(state).has(1))
 }
 
@@ -368,7 +360,7 @@ test "rot that has its lumber doesn't mark a house, which can still be finished"
 
 test "after the yard has closed, hidden rot marks a house only once it's found" {
   var state = App(25)
-  expect cottage_after(edit state, "\x1b[Dsn\x1b[D\x1b[Asn{"w".repeat(81)}") == (5, some(4), false)
+  expect cottage_after(edit state, "{left}sn{left}{up}sn{"w".repeat(81)}") == (5, some(4), false)
   expect cottage_after(edit state, "s") == (4, some(4), true)
   expect_after(edit state, "", ["Jo strips it: rot!"])
 }

@@ -1,5 +1,6 @@
 import ./app
 import ./houses
+import ./player { one_line, press, screen_of }
 import ./view
 import ./words
 
@@ -7,7 +8,7 @@ test "each started house shows one bill, and the books list them all and their s
   seed = u32(each(1..9))
   states = if each(false, true) { view.states_of_roaming(seed) } else { view.states_of_week(seed) }
   last = states.last() else panic("a week has states")
-  books = view.screen_of(last).replace("│", "").words().list().join(" ")
+  books = one_line(screen_of(last))
   var sum = 0, listing = ""
   for index, house in houses.all {
     bills = states.filter(state => state.is_showing_bill() and state.shown_house() == some(index))
@@ -32,18 +33,18 @@ test "after Sunday night the bills come in order of number, each with its own ra
   var state = app.App(7)
   manse = "d4sn"
   cottage = "d1snsn"
-  first = view.press(edit state, "{manse}{cottage}{"w".repeat(84)}")
+  first = press(edit state, "{manse}{cottage}{"w".repeat(84)}")
   expect first.contains("Job 1/5") and first.contains("Earned $400") and first.contains("↓18")
 
-  second = view.press(edit state, "\r")
+  second = press(edit state, "\r")
   expect second.contains("Job 4/5") and second.contains("Earned $600") and second.contains("↓81")
   expect second.contains("The night passes.") and second.contains("Out of time")
-  expect view.press(edit state, "\r").contains("The books for week 7")
+  expect press(edit state, "\r").contains("The books for week 7")
 }
 
 test "the rules give the game's real numbers" {
   var state = app.App(1)
-  rules = view.render(edit state, "?").text()
+  rules = press(edit state, "?")
   for part in ["takes 4 hours: $60, plus $20 a section", "6 units ruin", "pays $200 a section"] {
     expect rules.contains(part)
   }
@@ -51,21 +52,21 @@ test "the rules give the game's real numbers" {
 
 test "the rules say when lumber can be ordered" {
   var state = app.App(1)
-  rules = view.press(edit state, "?")
+  rules = press(edit state, "?")
   expect rules.contains("A late order, even at night, comes by morning.")
   expect rules.contains("The yard takes its last order at 1pm on Sunday.")
 }
 
 test "the rules say that a mend takes the tarp off" {
   var state = app.App(1)
-  mend = view.press(edit state, "?").lines().first_where(line => line.contains("m mend"))
+  mend = press(edit state, "?").lines().first_where(line => line.contains("m mend"))
     else panic("the rules have each key")
   expect mend.contains("once its lumber has come") and mend.contains("takes the tarp off")
 }
 
 test "the rules explain driving" {
   var state = app.App(1)
-  rules = view.press(edit state, "?").replace("│", "").words().list().join(" ")
+  rules = one_line(press(edit state, "?"))
   for part in [
     "five roofs",
     "d drive Opens the job board.",
@@ -80,7 +81,7 @@ test "the rules explain driving" {
 
 test "a crew that made $120 and ruined nothing hears nothing from the plasterer" {
   var state = app.App(25)
-  books = view.press(edit state, "{"w".repeat(83)}sowwwwmnw\r")
+  books = press(edit state, "{"w".repeat(83)}sowwwwmnw\r")
   expect books.count("$120") == 2 and books.contains("0 ceilings ruined")
   expect not books.contains("plasterer")
   expect books.contains("A lean week. Every ceiling held, but it's beans for dinner.")
@@ -88,7 +89,7 @@ test "a crew that made $120 and ruined nothing hears nothing from the plasterer"
 
 test "a crew that made $120 and ruined a ceiling gets the fruit basket" {
   var state = app.App(25)
-  books = view.press(edit state, "{"w".repeat(10)}sowwmnsnsn{"w".repeat(72)}\r")
+  books = press(edit state, "{"w".repeat(10)}sowwmnsnsn{"w".repeat(72)}\r")
   expect books.count("$120") == 2 and books.contains("3 of 4 shingled, 1 ceiling ruined")
   expect books.contains("The plasterer sends a fruit basket, with his thanks.")
 }
@@ -109,7 +110,7 @@ test "the closing line goes by the week's pay, and the plasterer's by a ruined c
       state = books_after_stopping(stopped)
       pay = state.week.earnings()
       damage = state.week.settled().map(done => done.ceilings.any(ceiling => ceiling.water >= 6))
-      books = view.screen_of(state)
+      books = screen_of(state)
       for (line, is_due) in [
         ("help-wanted page", pay <= 0),
         ("A lean week", 1 <= pay <= 2999 and not damage.has(true)),

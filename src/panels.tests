@@ -3,6 +3,7 @@ import extra/tui { Color, Frame }
 import ./app { App }
 import ./calendar
 import ./houses
+import ./player { down, hour_shown, left, one_line, press, right, screen_of, up }
 import ./roof { Section }
 import ./view
 
@@ -17,7 +18,7 @@ fn panel_words(screen: Str) -> Text {
     }
   }
 
-  text.words().list().join(" ")
+  one_line(text)
 }
 
 fn expected_condition(section: Section, now: Int) -> Text {
@@ -92,7 +93,7 @@ test "the panel tells the truth about each section, all week" {
     current = state.week.job() else continue
     if state.is_showing_bill() { continue }
     for at in 0..current.roof.sections.size {
-      shown = panel_words(view.screen_of(App { ..state, selected: at })).cut_text(" This job").0
+      shown = panel_words(screen_of(App { ..state, selected: at })).cut_text(" This job").0
       expect shown == expected_panel(state.week, current, at)
       panels.push(shown)
     }
@@ -210,7 +211,7 @@ test "the running total and the bill show each sum, and the header adds up the b
   var earned = 0
   for state in view.states_of_each_week() {
     current = state.shown_job() else continue
-    screen = view.screen_of(state)
+    screen = screen_of(state)
     expect panel_words(screen).ends_with(expected_money(current, state.is_showing_bill()))
 
     if state.is_showing_bill() { earned += current.bill().total() }
@@ -220,23 +221,23 @@ test "the running total and the bill show each sum, and the header adds up the b
 
 test "at 6pm I'm told that a mend takes the tarp off, and it still does" {
   var state = App(25)
-  before = view.press(edit state, "sot{"w".repeat(9)}")
-  expect before.lines()[1].trim().starts_with("6pm") and before.contains(tarp_warning)
+  before = press(edit state, "sot{"w".repeat(9)}")
+  expect hour_shown(before) == "6pm" and before.contains(tarp_warning)
   expect before.contains("with 0 sections open. Chance of rain tonight: 30%.")
 
-  after = view.press(edit state, "m")
+  after = press(edit state, "m")
   expect after.contains("Dad fits new boards. Rain! 4 units leak in.")
   expect after.contains("Open to the sky") and not after.contains(tarp_warning)
 }
 
 test "the word about the tarp comes with the tarp, and only while that section is up" {
   var state = App(25)
-  open = view.press(edit state, "sowwww")
-  expect open.lines()[1].trim().starts_with("noon") and not open.contains(tarp_warning)
+  open = press(edit state, "sowwww")
+  expect hour_shown(open) == "noon" and not open.contains(tarp_warning)
   expect panel_words(open).contains("Open to the sky Rot: lumber is here")
-  expect view.press(edit state, "t").contains(tarp_warning)
-  expect not view.press(edit state, "\x1b[D").contains(tarp_warning)
-  expect view.press(edit state, "\x1b[C").contains(tarp_warning)
+  expect press(edit state, "t").contains(tarp_warning)
+  expect not press(edit state, left).contains(tarp_warning)
+  expect press(edit state, right).contains(tarp_warning)
 }
 
 // The house and the number of each section that was under a tarp, and now lies open.
@@ -255,11 +256,11 @@ fn uncovered(before: Week, after: Week) -> List<(Int, Int)> {
 test "on any house, no key uncovers a section unless the screen has said so of that section" {
   set_time_limit(120s)
   house = each(0..houses.all.size)
-  keys = "s s t t o m n w dd \r \x1b[A \x1b[B \x1b[C \x1b[D".split(' ').list()
+  keys = "s s t t o m n w dd \r {up} {down} {right} {left}".split(' ').list()
   var losses = 0, warnings_at_night = 0
   for seed in 0..6 {
     var state = App(u32(seed)), rng = random.new(seed)
-    var screen = view.press(edit state, "d{house + 1}")
+    var screen = press(edit state, "d{house + 1}")
     while state.shown_job() is some(current) {
       is_due = not state.is_showing_bill()
         and has_tarp_and_lumber(current.roof.sections[state.selected], state.week.now)
@@ -267,7 +268,7 @@ test "on any house, no key uncovers a section unless the screen has said so of t
       if is_due and calendar.is_night(state.week.now) { warnings_at_night += 1 }
 
       before = copy state
-      next = view.press(edit state, keys[rng.below(keys.size)])
+      next = press(edit state, keys[rng.below(keys.size)])
       for (site, at) in uncovered(before.week, state.week) {
         expect screen.contains(tarp_warning)
         expect before.shown_house() == some(site) and before.selected == at

@@ -1,5 +1,6 @@
 import ./app { App }
 import ./houses
+import ./player { press, screen_of }
 import ./view
 import ./weather { Rain }
 
@@ -57,7 +58,7 @@ test "the picture shows each section's state, its drain and its water, and each 
   for state in view.states_of_each_week() {
     here = state.shown_house() else continue
     current = state.week.sites[here].job
-    screen = view.screen_of(state)
+    screen = screen_of(state)
     plan = current.house.plan
     (left, top) = ((54 - 10 * plan[0].size) / 2, 15 - 3 * plan.size)
     for at, section in current.roof.sections {
@@ -108,7 +109,7 @@ test "the picture shows each section's state, its drain and its water, and each 
 
 test "sound boards read bare until they're tarped" {
   var state = App(1)
-  expect cell_text(view.press(edit state, "s"), 27, 13).contains(" bare ")
-  expect cell_text(view.press(edit state, "t"), 27, 13).contains(" tarp ")
-  expect view.press(edit state, "q").contains("Give up on week 1?")
+  expect cell_text(press(edit state, "s"), 27, 13).contains(" bare ")
+  expect cell_text(press(edit state, "t"), 27, 13).contains(" tarp ")
+  expect press(edit state, "q").contains("Give up on week 1?")
 }

@@ -5,6 +5,7 @@ import extra/term_ui as ui
 import extra/tui { Run }
 import ./app { App }
 import ./calendar { turns_per_week }
+import ./player { left, press, render, up }
 import ./view
 import ./week
 
@@ -21,11 +22,10 @@ fn twins(state: App, at: Size?) -> List<App> {
 // The screen after those keys, and again once the clouds have moved and the terminal has grown.
 fn frames(take state: App, keys: Str) -> List<List<Run>> {
   var session = ui.Session.new((80, 24))
-  session.send_keys(keys)
-  first = session.render((edit provider) => with ui.View = edit provider { view.show(edit state) })
+  first = render(edit session, edit state, keys)
   session.advance(1350ms)
   session.resize((100, 30))
-  later = session.render((edit provider) => with ui.View = edit provider { view.show(edit state) })
+  later = render(edit session, edit state, "")
   first.runs() + later.runs()
 }
 
@@ -58,21 +58,21 @@ test "the board and a drive give away only the rain that falls on the way" {
 // The cottage has the hours that it needs, so rot in sight is all that would mark it.
 test "once the yard has closed, the board still doesn't give away hidden rot" {
   var state = App(25)
-  _ = view.press(edit state, "\x1b[Dsn\x1b[D\x1b[Asn{"w".repeat(each(81, 82))}")
+  _ = press(edit state, "{left}sn{left}{up}sn{"w".repeat(each(81, 82))}")
   expect not state.week.is_too_late_for(0)
   for twin in twins(state, none) { expect frames(twin, "d") == frames(state, "d") }
 }
 
 test "a key that takes no time gives nothing away, and a move only its own section and turn" {
   set_time_limit(120s)
-  keys = each("s", "m", "n", "t", "w", "o", "\x1b[A")
+  keys = each("s", "m", "n", "t", "w", "o", up)
   for step, seen in view.states_of_week(1) {
     current = seen.week.job() else continue
     if seen.is_showing_bill() { continue }
     state = App { ..seen, selected: step % current.roof.sections.size }
 
     var after = copy state
-    _ = view.render(edit after, keys)
+    _ = press(edit after, keys)
     real = frames(state, keys)
     revealed = if after.week.now > state.week.now { some(state.selected) } else { none }
     for twin in twins(state, revealed) { expect frames(twin, keys) == real }

@@ -1,3 +1,4 @@
+import ./player { screen_of }
 import ./view
 
 test "the forecast shows the odds of each coming turn, to the week's end" (seed: u32, now: Turn) {
@@ -28,7 +29,7 @@ fn read_forecast(screen: Str, ahead: Size) -> (Text, Text, Int) {
 test "on every screen, each hour has its own chance and its own amount of rain under it" {
   for state in view.states_of_each_week() {
     if state.shown_job() is none { continue }
-    screen = view.screen_of(state)
+    screen = screen_of(state)
     for ahead in 0..13 {
       turn = Turn.of(state.week.now + ahead) else {
         expect read_forecast(screen, ahead) == ("", "", 0)

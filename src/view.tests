@@ -1,21 +1,6 @@
-// A Session runs the view with no terminal.
 import random
-import extra/tui { Frame }
+import ./player { down, escape, left, one_line, press, press_or_quit, render, right, screen_of, up }
 import ./week { hasty_move }
-
-const left = "\x1b[D"
-
-pub fn render(edit state: App, keys: Str, size: (Int, Int) = (80, 24)) -> Frame {
-  var session = ui.Session.new(size)
-  session.send_keys(keys)
-  session.render((edit provider) => with ui.View = edit provider { show(edit state) })
-}
-
-pub fn press(edit state: App, keys: Str, size: (Int, Int) = (80, 24)) -> Text {
-  render(edit state, keys, size).text()
-}
-
-pub fn screen_of(take state: App) -> Text { press(edit state, "") }
 
 // Each state that a hasty crew sees in one week, with the bills, and last the books.
 pub fn states_of_week(seed: u32) -> List<App> {
@@ -161,14 +146,6 @@ test "quitting asks first once the week is under way" {
   expect not press(edit state, "wn").contains("Give up") and state.week.now == 1
 }
 
-// Types the keys all at once, and returns the screen, or none if the game has quit.
-fn press_or_quit(edit state: App, keys: Str, size: (Int, Int) = (80, 24)) -> Text? {
-  var session = ui.Session.new(size)
-  session.send_keys(keys)
-  frame = session.render((edit provider) => with ui.View = edit provider { show(edit state) })
-  if session.has_quit() { none } else { frame.text() }
-}
-
 test "q asks first on the week's last bill, and quits at once on the books" {
   var state = App(7)
   bill = press(edit state, "w".repeat(91))
@@ -177,7 +154,7 @@ test "q asks first on the week's last bill, and quits at once on the books" {
   expect press_or_quit(edit state, "\r") == some(question)
   expect press_or_quit(edit state, "n") == some(bill)
 
-  books = press(edit state, "\r").words().list().join(" ")
+  books = one_line(press(edit state, "\r"))
   expect books.contains("The books for week 7") and books.contains("The week's pay $0")
   expect press_or_quit(edit state, "q") is none
 }
@@ -193,7 +170,7 @@ fn expect_safe_quit(before: App, size: (Int, Int)) {
   if question is none { return }
 
   expect question is some(text) and text.contains("week {before.week.seed}?")
-  for no in ["n", "\x1b"] {
+  for no in ["n", escape] {
     state = copy before
     expect press_or_quit(edit state, "qq\rwd1smto?pr{left}{no}", size) == some(screen)
     expect state == before
@@ -243,21 +220,8 @@ test "random keys play to the end of the week, and nothing on the way is cut off
   set_time_limit(120s)
   seed = each(0..8)
   var state = App(u32(seed)), rng = random.new(seed)
-  keys: List<Text> = [
-    "s",
-    "m",
-    "n",
-    "n",
-    "n",
-    "o",
-    "t",
-    "\r",
-    "\x1b[A",
-    "\x1b[B",
-    "\x1b[C",
-    left,
-    "onmsw",
-  ] + if each(false, true) { ["d", "{seed % 5 + 1}", "d{(seed + 2) % 5 + 1}"] } else { [] }
+  keys: List<Text> = ["s", "m", "n", "n", "n", "o", "t", "\r", up, down, right, left, "onmsw"]
+    + if each(false, true) { ["d", "{seed % 5 + 1}", "d{(seed + 2) % 5 + 1}"] } else { [] }
   while state.shown_job() is not none {
     expect not press(edit state, keys[rng.below(keys.size)]).contains("…")
   }
@@ -310,9 +274,9 @@ test "each arrow picks the nearest section that way, around the farmhouse's dorm
   // 4 . . 5
   // 6 7 8 9
   (key, targets) = each(
-    ("\x1b[A", [0, 1, 2, 3, 0, 3, 4, 4, 5, 5]),
-    ("\x1b[B", [4, 4, 5, 5, 6, 9, 6, 7, 8, 9]),
-    ("\x1b[C", [1, 2, 3, 3, 5, 5, 7, 8, 9, 9]),
+    (up, [0, 1, 2, 3, 0, 3, 4, 4, 5, 5]),
+    (down, [4, 4, 5, 5, 6, 9, 6, 7, 8, 9]),
+    (right, [1, 2, 3, 3, 5, 5, 7, 8, 9, 9]),
     (left, [0, 0, 1, 2, 4, 4, 6, 6, 7, 8]),
   )
   arrival = states_of_week(1)
@@ -339,7 +303,7 @@ test "no run of keys, resizes and waits panics, and only a roofing key changes t
   var rng = random.new(seed), session = ui.Session.new((80, 24))
   var state = rng.choice(states_of_week(seed)) else panic("a week has states")
   roofing = ["s", "m", "n", "t", "o", "w", "1", "2", "3", "4", "5"]
-  others = ["q", "d", "?", "\r", "\x1b", "\x1b[A", "\x1b[B", "\x1b[C", left]
+  others = ["q", "d", "?", "\r", escape, up, down, right, left]
   for _ in 0..40 {
     key = if rng.below(2) == 0 {
       roofing[rng.below(roofing.size)]
@@ -350,8 +314,7 @@ test "no run of keys, resizes and waits panics, and only a roofing key changes t
     before = copy state.week
     session.resize((rng.between(75, 140), rng.between(22, 40)))
     session.advance(Duration.from_ms(rng.below(100_000)))
-    session.send_keys(key)
-    _ = session.render((edit provider) => with ui.View = edit provider { show(edit state) })
+    _ = render(edit session, edit state, key)
     expect roofing.has(key) or state.week == before
   }
 }
@@ -365,7 +328,7 @@ test "the header gives the day, the working hours that are left and the job, all
     now = state.week.now
     hours = List.filled_by(91 - now, ahead => now + ahead).count(turn => turn % 13 != 12)
     index = houses.all.find(house) else panic("it's one of the week's houses")
-    shown = screen_of(state).lines()[0].words().list().join(" ")
+    shown = one_line(screen_of(state).lines()[0])
     expect shown.starts_with(
       "{days[now / 13]}, {hours.with_noun("hour", "hours")} left Job {index + 1}/5: {house.name} "
     )

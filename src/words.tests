@@ -1,3 +1,4 @@
+import ./player { hour_shown, press, screen_of, up }
 import ./view
 
 fn expect_warning_just_at_dusk(state: App) {
@@ -5,7 +6,7 @@ fn expect_warning_just_at_dusk(state: App) {
   if state.is_showing_bill() { return }
 
   now = state.week.now
-  screen = view.screen_of(state)
+  screen = screen_of(state)
   expect screen.contains("Last hour of light") == (now % 13 == 11)
   if now % 13 != 11 { return }
 
@@ -36,7 +37,7 @@ test "the warning counts the open sections of every house, on the board too, wha
     if seen.week.now % 13 != 11 { continue }
     for keys in ["o", "m", "dd", "d1", "d2", "d3", "d4", "d5"] {
       var state = copy seen
-      _ = view.press(edit state, keys)
+      _ = press(edit state, keys)
       expect_warning_just_at_dusk(state)
     }
   }
@@ -60,9 +61,9 @@ test "on any house, no key takes the warning away until the last hour has been s
     current = seen.week.job() else continue
     if seen.week.now % 13 != 11 { continue }
     for at in 0..current.roof.sections.size {
-      for keys in ["s", "m", "n", "t", "w", "o", "oo", "om", "o?\r", "o\x1b[A"] {
+      for keys in ["s", "m", "n", "t", "w", "o", "oo", "om", "o?\r", "o{up}"] {
         var state = App { ..seen, selected: at }
-        _ = view.press(edit state, keys)
+        _ = press(edit state, keys)
         expect_warning_just_at_dusk(state)
       }
     }
@@ -72,9 +73,9 @@ test "on any house, no key takes the warning away until the last hour has been s
 // Presses o, and compares what happens with what the screen had offered. True if lumber was bought.
 fn try_quote(state: App) -> Bool {
   before = state.week.job() else return false
-  screen = view.screen_of(state)
+  screen = screen_of(state)
   var ordered = copy state
-  answer = view.press(edit ordered, "o")
+  answer = press(edit ordered, "o")
   after = ordered.week.job() else panic("an order takes no time")
   expect not answer.contains("Press o")
   if after == before {
@@ -117,7 +118,7 @@ test "the story of each turn says what was found, whether it rained and how much
     report = state.report else continue
     here = state.shown_house() else panic("a report is shown on a job")
     leaked = report.runoffs[here]?.leaked.sum() else 0
-    story = view.screen_of(state).lines()[20]
+    story = screen_of(state).lines()[20]
     expect story.contains("It stays dry.") == (report.rain == 0)
     is_started = state.week.sites[here].stage is not :unstarted
     is_all_dry = report.runoffs.all(flow => (flow?.leaked.sum() else 0) == 0)
@@ -137,18 +138,18 @@ test "a job that starts in the last hour of light opens with the warning" {
   arrival = view.states_of_week(4)
       .first_where(state => state.week.now == 37 and state.report is none)
     else panic("a job starts on Wednesday at 6pm")
-  expect view.screen_of(arrival).contains("Last hour of light")
+  expect screen_of(arrival).contains("Last hour of light")
 }
 
 test "the warning at dusk doesn't say a 85%" {
   var state = App(1)
-  warning = view.render(edit state, "w".repeat(11)).text().lines()[21]
+  warning = press(edit state, "w".repeat(11)).lines()[21]
   expect warning.contains("85%") and not warning.contains(" a 85%")
 }
 
 test "no sentence puts an article before a number, where it could be the wrong one" {
   for state in view.states_of_each_week() {
-    screen = view.screen_of(state).lower_ascii()
+    screen = screen_of(state).lower_ascii()
     said = screen.words().list()
     for at in 1..said.size {
       expect not (said[at - 1] is "a" | "an" and said[at][0].is_digit())
@@ -166,7 +167,7 @@ fn idle_until(now: Time) -> App {
 
 // The last line below the picture, after those keys.
 fn hint_after(take state: App, keys: Str) -> Text {
-  screen = view.press(edit state, keys)
+  screen = press(edit state, keys)
   screen.lines()[20..23].last_where(line => not line.is_blank()) else panic("nothing is said")
 }
 
@@ -185,13 +186,13 @@ test "whenever a hint names a key, that key does what the hint says" {
       + view.states_of_roaming(1)
       + List.filled_by(90, turn => idle_until(turn + 1)) {
     var state = copy seen
-    hint = view.render(edit state, key).text()
+    hint = press(edit state, key)
     if hint.contains("Press o to order") {
       expect hint_after(state, "o").starts_with("The yard will have it here")
     } else if hint.contains("Press w to wait for morning.") {
-      expect view.render(edit state, "w").text().lines()[1].trim().starts_with("7am")
+      expect hour_shown(press(edit state, "w")) == "7am"
     } else if hint.contains("Press w to end the week.") {
-      expect view.render(edit state, "w").text().contains("Week's end")
+      expect press(edit state, "w").contains("Week's end")
     } else {
       expect not hint.contains("Press")
     }
@@ -218,7 +219,7 @@ test "each refusal is put in its own words" {
   var state = App(1), screen = ""
   for key in keys.chars {
     state.selected = at
-    screen = view.render(edit state, "{key}").text()
+    screen = press(edit state, "{key}")
   }
 
   // Before the first turn, it comes below the story.
@@ -237,7 +238,7 @@ test "the story names the ceilings that this turn brought down, and no others" {
         ceiling => ceiling.water >= 6
           and before.ceilings.any(was => was.room == ceiling.room and was.water < 6)
       )
-      story = view.screen_of(states[step]).lines()[20]
+      story = screen_of(states[step]).lines()[20]
       expect match fallen {
         [] => not story.contains("Down")
         [one] => story.ends_with("Down comes the {one.room.name.lower_ascii()} ceiling.")
@@ -258,7 +259,7 @@ test "the warning of the night outlasts a refused key and an order" {
     ("n", "Nails won't hold in rot.", "$0"),
     ("o", "The yard will have it here by 7am.", "-$80"),
   ] {
-    screen = view.press(edit state, keys)
+    screen = press(edit state, keys)
     expect screen.contains(answer) and screen.contains("Monday, 73 hours left")
     expect screen.contains("│ Lumber{lumber.pad_start(16)} │")
     expect screen.contains("with 1 section open. Chance of rain tonight: 30%.")
@@ -267,29 +268,29 @@ test "the warning of the night outlasts a refused key and an order" {
 
 test "at 6pm, lumber is quoted for the morning along with the report and the warning" {
   var state = App(25)
-  screen = view.press(edit state, "{"w".repeat(10)}s")
+  screen = press(edit state, "{"w".repeat(10)}s")
   for part in ["rot! Rain! 4 units leak in.", "1 section open", "tonight: 30%", "$80, by 7am"] {
     expect screen.contains(part)
   }
 
-  expect not view.press(edit state, "o").contains("Press o")
+  expect not press(edit state, "o").contains("Press o")
 }
 
 test "at night, lumber is quoted for the morning, which is four hours sooner than if I wait" {
   var state = App(25)
-  screen = view.press(edit state, "{"w".repeat(10)}st")
+  screen = press(edit state, "{"w".repeat(10)}st")
   expect screen.contains("Press w to wait for morning.") and screen.contains("$80, by 7am")
   expect hint_after(state, "w").contains("$80, by 11am")
 
-  mended = view.press(edit state, "owm")
+  mended = press(edit state, "owm")
   expect mended.contains("Dad fits new boards.") and mended.contains("Tuesday")
-  expect mended.lines()[1].trim().starts_with("8am")
+  expect hour_shown(mended) == "8am"
 }
 
 test "from 2pm on Sunday, lumber is neither offered nor sold" {
   var state = App(25)
   for keys in ["{"w".repeat(84)}s", "o", "m"] {
-    screen = view.press(edit state, keys)
+    screen = press(edit state, keys)
     expect not screen.contains("Press o")
     expect screen.contains("Sunday, 5 hours left") and screen.contains("Rot: needs lumber")
     expect screen.contains("│ Lumber{"$0".pad_start(16)} │")
@@ -301,8 +302,8 @@ test "from 2pm on Sunday, lumber is neither offered nor sold" {
 
 test "lumber that's ordered at 1pm on Sunday can still be fitted and shingled over" {
   var state = App(25)
-  expect view.press(edit state, "{"w".repeat(83)}s").contains("$80, by 5pm")
-  expect view.press(edit state, "owwwwmn").contains("Shingled 1/4")
+  expect press(edit state, "{"w".repeat(83)}s").contains("$80, by 5pm")
+  expect press(edit state, "owwwwmn").contains("Shingled 1/4")
 }
 
 test "after any turn, the screen says what leaked and fell in the other houses, and in its own" {
@@ -326,7 +327,7 @@ test "after any turn, the screen says what leaked and fell in the other houses, 
         }
       }
 
-      screen = view.screen_of(state)
+      screen = screen_of(state)
       expect screen.contains("Down come") == (state.report is not none and fallen_here > 0)
       expect screen.contains("leaked in elsewhere") == (state.report is not none and leaked > 0)
       if not screen.contains("leaked in elsewhere") { continue }
@@ -351,9 +352,9 @@ test "with every roof stripped, the reports and the warning still fit, on any ho
     next = state.week.sites.find_where(site => site.stage is :unstarted) else state.week.now % 5
     if worn is some(at) { state.take_turn(:work(:strip, at)) } else { state.drive(next) }
     if state.notice is not none { state.take_turn(:wait) }
-    screens.push(view.screen_of(state))
+    screens.push(screen_of(state))
     if not state.is_showing_bill() {
-      screens.push(view.screen_of(App { ..state, is_showing_board: true }))
+      screens.push(screen_of(App { ..state, is_showing_board: true }))
     }
   }
 
@@ -369,9 +370,9 @@ test "at night a job has the hint to press w, whatever else has been pressed" {
   set_time_limit(120s)
   for seen in view.states_of_each_week() + [idle_until(12)] {
     if seen.week.crew_at is none or seen.is_showing_bill() or seen.week.now % 13 != 12 { continue }
-    for keys in ["", "s", "o", "oo", "dd", "d1", "d2", "d5", "\x1b[A"] {
+    for keys in ["", "s", "o", "oo", "dd", "d1", "d2", "d5", up] {
       var state = copy seen
-      screen = view.press(edit state, keys)
+      screen = press(edit state, keys)
       expect screen.count("Press w to") == 1 and not screen.contains("…")
     }
   }
@@ -379,7 +380,7 @@ test "at night a job has the hint to press w, whatever else has been pressed" {
 
 test "a job that starts at night has its story and the hint" {
   var state = App(7)
-  screen = view.press(edit state, "wwwwsnsnsnsn\r")
+  screen = press(edit state, "wwwwsnsnsnsn\r")
   expect screen.contains("over the new nursery.")
     and screen.contains("Press w to wait for morning.")
 }
@@ -390,7 +391,7 @@ test "a story shows until its house is started, unless two other lines need the 
   for seen in view.states_of_each_week() {
     if seen.week.crew_at is none or seen.is_showing_bill() { continue }
     var state = copy seen
-    screen = view.press(edit state, keys)
+    screen = press(edit state, keys)
     has_advice = state.week.now % 13 >= 11 or is_early_warning_due(state.week)
     others = [state.report is not none, state.notice is not none, has_advice]
     for at, site in state.week.sites {
@@ -407,29 +408,29 @@ const early_warning = "Two hours of light"
 test "at 5pm I'm warned of a roof that's open elsewhere, in time to drive back and tarp it" {
   var state = App(16)
   warning = "{early_warning}: 1 section open elsewhere. Rain chance tonight: 75%."
-  at_four = view.press(edit state, "sd2{"w".repeat(7)}")
-  expect at_four.lines()[1].trim().starts_with("4pm") and not at_four.contains("tonight")
+  at_four = press(edit state, "sd2{"w".repeat(7)}")
+  expect hour_shown(at_four) == "4pm" and not at_four.contains("tonight")
   for keys in ["w", "d", "d"] {
-    screen = view.press(edit state, keys)
-    expect screen.lines()[1].trim().starts_with("5pm") and screen.contains(warning)
+    screen = press(edit state, keys)
+    expect hour_shown(screen) == "5pm" and screen.contains(warning)
   }
 
-  refused = view.press(edit state, "n")
+  refused = press(edit state, "n")
   expect refused.contains("The old shingles are still on") and refused.contains(warning)
 
-  back = view.press(edit state, "d1")
+  back = press(edit state, "d1")
   expect back.contains("Job 1/5") and not back.contains(early_warning)
   expect back.contains("Last hour of light, with 1 section open. Chance of rain tonight: 75%.")
 
-  morning = view.press(edit state, "tw")
+  morning = press(edit state, "tw")
   expect morning.contains("Tuesday") and morning.contains("32 = 32 gutter + 0 inside")
 }
 
 test "there's no warning at 5pm for the crew's own roof, or for one that's under a tarp" {
   var state = App(16)
   for keys in [each("s{"w".repeat(9)}", "std2{"w".repeat(7)}"), "d"] {
-    screen = view.press(edit state, keys)
-    expect screen.lines()[1].trim().starts_with("5pm") and not screen.contains("tonight")
+    screen = press(edit state, keys)
+    expect hour_shown(screen) == "5pm" and not screen.contains("tonight")
   }
 }
 
@@ -452,7 +453,7 @@ fn is_early_warning_due(game: Week) -> Bool {
 
 fn expect_early_warning_just_when_due(state: App) {
   game = state.week
-  screen = view.screen_of(state)
+  screen = screen_of(state)
   is_due = is_early_warning_due(game) and not state.is_showing_bill()
   expect screen.contains(early_warning) == is_due and not screen.contains("…")
   if not is_due { return }
@@ -471,9 +472,9 @@ test "the warning at 5pm is true, and is up just when it's due, whatever is pres
       if seen.week.crew_at is none or seen.is_showing_bill() { continue }
       expect_early_warning_just_when_due(App { ..seen, is_showing_board: true })
       if seen.week.now % 13 != 10 { continue }
-      for keys in ["o", "m", "n", "?\r", "\x1b[A", "dd", "d1", "d2", "d3", "d4", "d5"] {
+      for keys in ["o", "m", "n", "?\r", up, "dd", "d1", "d2", "d3", "d4", "d5"] {
         var state = copy seen
-        _ = view.press(edit state, keys)
+        _ = press(edit state, keys)
         expect_early_warning_just_when_due(state)
       }
 
@@ -495,7 +496,7 @@ test "after a bill at 5pm, the warning follows the crew through its free drives"
     ("d5", true),
     ("d3", false),
   ] {
-    expect view.press(edit state, keys).contains("1 section open elsewhere") == is_due
+    expect press(edit state, keys).contains("1 section open elsewhere") == is_due
     expect state.week.now == 10
     expect_early_warning_just_when_due(state)
   }
@@ -509,10 +510,10 @@ test "on any day, I hear of a section that's open elsewhere while I can still go
       if seen.week.now % 13 != 10 or seen.is_showing_bill() { continue }
       for (house, at) in open_elsewhere(seen.week) {
         var state = copy seen
-        expect view.press(edit state, "").contains("open elsewhere")
-        _ = view.press(edit state, "d{house + 1}")
+        expect press(edit state, "").contains("open elsewhere")
+        _ = press(edit state, "d{house + 1}")
         state.selected = at
-        _ = view.press(edit state, "t")
+        _ = press(edit state, "t")
         expect state.week.sites[house].job.roof.sections[at].surface is :tarped
         expect state.week.now / 13 == seen.week.now / 13
         _ = days.add(seen.week.now / 13)

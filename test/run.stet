@@ -5,6 +5,8 @@ import settings
 import tasks
 import extra/tui
 
+const left_arrow = "\x1b[D"
+
 // Plays the program's output on `screen`, which is a terminal emulator, until that shows `text`.
 fn wait_for(terminal: net.Conn, edit screen: tui.Pane, text: Str) {
   while not screen.frame(0).text().contains(text) {
@@ -29,7 +31,7 @@ fn main() {
   wait_for(terminal, edit screen, "Gathering Clouds")
   terminal.add("\r".bytes)
   wait_for(terminal, edit screen, "Pantry")
-  terminal.add("\x1b[Ds".bytes)
+  terminal.add("{left_arrow}s".bytes)
   wait_for(terminal, edit screen, "bare")
 
   // Shingle that section, drive to the barn, and sit out the rest of the week there.
