@@ -1,7 +1,7 @@
 import ./app { App }
 import ./calendar
+import ./crews { is_on_job, states_of_week }
 import ./player { escape, expect_after, left, one_line, press, up }
-import ./view
 
 // The job board's words, on one line.
 fn read_board(take state: App) -> Text { one_line(press(edit state, "d")) }
@@ -63,9 +63,9 @@ fn expected_facts(game: Week, at: Size) -> Text {
 test "the board tells the truth about each house and about a drive, all week" {
   set_time_limit(120s)
   var boards = List<Text>()
-  for state in [1, 2, 3, 4].flat_map(seed => view.states_of_roaming(u32(seed))) {
-    here = state.week.crew_at else continue
-    if state.is_showing_bill() { continue }
+  for state in [1, 2, 3, 4].flat_map(seed => states_of_week(u32(seed), drives: true)) {
+    if not is_on_job(state) { continue }
+    here = state.week.crew_at else panic("the crew is on a job")
     board = read_board(state)
     entries = List.filled_by(5, at => expected_entry(state.week, at)).join(" ")
     expect board.contains("{entries} ╰") and not board.contains("…")

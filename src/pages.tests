@@ -1,12 +1,12 @@
 import ./app
+import ./crews { states_of_week }
 import ./houses
 import ./player { one_line, press, screen_of }
-import ./view
 import ./words
 
 test "each started house shows one bill, and the books list them all and their sum" {
   seed = u32(each(1..9))
-  states = if each(false, true) { view.states_of_roaming(seed) } else { view.states_of_week(seed) }
+  states = states_of_week(seed, drives: each(false, true))
   last = states.last() else panic("a week has states")
   books = one_line(screen_of(last))
   var sum = 0, listing = ""
@@ -105,7 +105,7 @@ test "the closing line goes by the week's pay, and the plasterer's by a ruined c
   set_time_limit(120s)
   var seen = Set<Text>(), early_damage = 0
   for seed in 0..60 {
-    for stopped in view.states_of_week(u32(seed)) {
+    for stopped in states_of_week(u32(seed)) {
       if not stopped.is_showing_bill() { continue }
       state = books_after_stopping(stopped)
       pay = state.week.earnings()

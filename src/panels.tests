@@ -2,10 +2,10 @@ import random
 import extra/tui { Color, Frame }
 import ./app { App }
 import ./calendar
+import ./crews { is_on_job, states_of_each_week, states_of_week }
 import ./houses
 import ./player { down, hour_shown, left, one_line, press, right, screen_of, up }
 import ./roof { Section }
-import ./view
 
 const tarp_warning = "Mending takes tarp off"
 
@@ -89,9 +89,9 @@ fn expected_panel(game: Week, current: Job, at: Size) -> Text {
 test "the panel tells the truth about each section, all week" {
   set_time_limit(120s)
   var panels = List<Text>()
-  for state in view.states_of_week(1) + view.states_of_week(2) {
-    current = state.week.job() else continue
-    if state.is_showing_bill() { continue }
+  for state in states_of_week(1) + states_of_week(2) {
+    if not is_on_job(state) { continue }
+    current = state.week.job() else panic("the crew is on a job")
     for at in 0..current.roof.sections.size {
       shown = panel_words(screen_of(App { ..state, selected: at })).cut_text(" This job").0
       expect shown == expected_panel(state.week, current, at)
@@ -169,7 +169,7 @@ test "two small leaks that would ruin a ceiling together turn its line red" {
 
 test "on any roof, the panel warns just when this turn would ruin the ceiling with the section open" {
   set_time_limit(120s)
-  for state in view.states_of_week(u32(each(0..8))) {
+  for state in states_of_week(u32(each(0..8))) {
     current = state.week.job() else continue
     odds = state.week.odds(state.week.now)
     for at, section in current.roof.sections {
@@ -209,7 +209,7 @@ fn expected_money(current: Job, is_settled: Bool) -> Text {
 
 test "the running total and the bill show each sum, and the header adds up the bills so far" {
   var earned = 0
-  for state in view.states_of_each_week() {
+  for state in states_of_each_week() {
     current = state.shown_job() else continue
     screen = screen_of(state)
     expect panel_words(screen).ends_with(expected_money(current, state.is_showing_bill()))
@@ -262,7 +262,7 @@ test "on any house, no key uncovers a section unless the screen has said so of t
     var state = App(u32(seed)), rng = random.new(seed)
     var screen = press(edit state, "d{house + 1}")
     while state.shown_job() is some(current) {
-      is_due = not state.is_showing_bill()
+      is_due = is_on_job(state)
         and has_tarp_and_lumber(current.roof.sections[state.selected], state.week.now)
       expect screen.contains(tarp_warning) == is_due and not screen.contains("…")
       if is_due and calendar.is_night(state.week.now) { warnings_at_night += 1 }

@@ -1,7 +1,7 @@
 import ./app { App }
+import ./crews { states_of_each_week }
 import ./houses
 import ./player { press, screen_of }
-import ./view
 import ./weather { Rain }
 
 fn picture(take current: Job, rain: Rain) -> Frame {
@@ -55,7 +55,7 @@ fn expected_label(section: Section, now: Int) -> Text? {
 }
 
 test "the picture shows each section's state, its drain and its water, and each room's" {
-  for state in view.states_of_each_week() {
+  for state in states_of_each_week() {
     here = state.shown_house() else continue
     current = state.week.sites[here].job
     screen = screen_of(state)

@@ -5,8 +5,8 @@ import extra/term_ui as ui
 import extra/tui { Run }
 import ./app { App }
 import ./calendar { turns_per_week }
+import ./crews { is_on_job, states_of_each_week, states_of_week }
 import ./player { left, press, render, up }
-import ./view
 import ./week
 
 // The best week, the worst, and a mixed one.
@@ -31,7 +31,7 @@ fn frames(take state: App, keys: Str) -> List<List<Run>> {
 
 test "each section looks the same whatever rot is hidden, and whatever rain is to come" {
   set_time_limit(120s)
-  for step, seen in view.states_of_each_week() {
+  for step, seen in states_of_each_week() {
     current = seen.shown_job() else continue
     state = App { ..seen, selected: step % current.roof.sections.size }
     real = frames(state, "")
@@ -41,8 +41,8 @@ test "each section looks the same whatever rot is hidden, and whatever rain is t
 
 test "the board and a drive give away only the rain that falls on the way" {
   set_time_limit(120s)
-  for step, state in view.states_of_roaming(each(1, 2)) {
-    if state.week.crew_at is none or state.is_showing_bill() { continue }
+  for step, state in states_of_week(each(1, 2), drives: true) {
+    if not is_on_job(state) { continue }
     board = frames(state, "d")
     for twin in twins(state, none) { expect frames(twin, "d") == board }
 
@@ -66,9 +66,9 @@ test "once the yard has closed, the board still doesn't give away hidden rot" {
 test "a key that takes no time gives nothing away, and a move only its own section and turn" {
   set_time_limit(120s)
   keys = each("s", "m", "n", "t", "w", "o", up)
-  for step, seen in view.states_of_week(1) {
-    current = seen.week.job() else continue
-    if seen.is_showing_bill() { continue }
+  for step, seen in states_of_week(1) {
+    if not is_on_job(seen) { continue }
+    current = seen.week.job() else panic("the crew is on a job")
     state = App { ..seen, selected: step % current.roof.sections.size }
 
     var after = copy state

@@ -1,5 +1,5 @@
+import ./crews { states_of_each_week }
 import ./player { screen_of }
-import ./view
 
 test "the forecast shows the odds of each coming turn, to the week's end" (seed: u32, now: Turn) {
   var week = Week(seed), frame = Frame((80, 3))
@@ -27,7 +27,7 @@ fn read_forecast(screen: Str, ahead: Size) -> (Text, Text, Int) {
 }
 
 test "on every screen, each hour has its own chance and its own amount of rain under it" {
-  for state in view.states_of_each_week() {
+  for state in states_of_each_week() {
     if state.shown_job() is none { continue }
     screen = screen_of(state)
     for ahead in 0..13 {

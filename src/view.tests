@@ -1,80 +1,6 @@
 import random
+import ./crews { is_on_job, states_of_each_week, states_of_neglect, states_of_week }
 import ./player { down, escape, left, one_line, press, press_or_quit, render, right, screen_of, up }
-import ./week { hasty_move }
-
-// Each state that a hasty crew sees in one week, with the bills, and last the books.
-pub fn states_of_week(seed: u32) -> List<App> {
-  var state = App(seed), rng = random.new(seed)
-  var states: List<App> = [state]
-  while state.shown_job() is not none {
-    if state.is_showing_bill() {
-      state.close_bill()
-    } else if rng.below(4) == 0 {
-      state.order_lumber()
-    } else {
-      state.take_turn(hasty_move(state.week, edit rng))
-    }
-
-    states.push(state)
-  }
-
-  states
-}
-
-// The same for a crew that also tries a drive now and then, to any house.
-pub fn states_of_roaming(seed: u32) -> List<App> {
-  var state = App(seed), rng = random.new(seed)
-  var states: List<App> = [state]
-  while state.shown_job() is not none {
-    if state.is_showing_bill() {
-      state.close_bill()
-    } else {
-      match rng.below(8) {
-        0 => state.drive(rng.below(houses.all.size))
-        1 | 2 => state.order_lumber()
-        else => state.take_turn(hasty_move(state.week, edit rng))
-      }
-    }
-
-    states.push(state)
-  }
-
-  states
-}
-
-// The test that calls this runs on each of three weeks with no driving, and three with some.
-pub fn states_of_each_week() -> List<App> {
-  seed = u32(each(1, 2, 3))
-  if each(false, true) { states_of_roaming(seed) } else { states_of_week(seed) }
-}
-
-// The hasty crew reaches that job in week 1, strips the whole roof and does no more. These are the
-// states from its arrival to its bill. It would reach the barn too late, so it starts there.
-pub fn states_of_neglect(job_index: Size) -> List<App> {
-  var state = App(1)
-  if job_index == 4 {
-    state.drive(job_index)
-  } else {
-    state = states_of_week(1)
-        .first_where(seen => seen.week.crew_at == some(job_index) and not seen.is_showing_bill())
-      else panic("the crew reaches four houses")
-  }
-
-  var states: List<App> = [state]
-  while state.week.job() is some(current) {
-    worn = current.roof.sections.find_where(section => section.surface is :worn)
-    state.take_turn(
-      if worn is some(at) and not calendar.is_night(state.week.now) {
-        :work(:strip, at)
-      } else {
-        :wait
-      }
-    )
-    states.push(state)
-  }
-
-  states
-}
 
 test "keys pick a section, strip it and shingle it" {
   var state = App(2)
@@ -182,7 +108,7 @@ fn expect_safe_quit(before: App, size: (Int, Int)) {
 fn expect_safe_quit_on_each_page(state: App) {
   expect_safe_quit(state, (80, 24))
   expect_safe_quit(state, (60, 12))
-  if state.week.job() is none or state.is_showing_bill() { return }
+  if not is_on_job(state) { return }
   expect_safe_quit(App { ..state, is_showing_board: true }, (80, 24))
   expect_safe_quit(App { ..state, is_showing_rules: true }, (80, 24))
 }
@@ -190,7 +116,7 @@ fn expect_safe_quit_on_each_page(state: App) {
 test "q asks on every screen from the first turn to the books, and declining changes nothing" {
   set_time_limit(120s)
   for step, state in states_of_each_week() {
-    is_mid_job = state.week.now > 1 and state.week.job() is not none and not state.is_showing_bill()
+    is_mid_job = state.week.now > 1 and is_on_job(state)
     if not is_mid_job or step % 10 == 0 { expect_safe_quit_on_each_page(state) }
   }
 }
@@ -244,7 +170,7 @@ test "each key makes its own move on the selected section, and a refused one cos
     current = seen.shown_job() else continue
     at = step % current.roof.sections.size
     var state = App { ..seen, selected: at }, expected = copy seen.week
-    if not seen.is_showing_bill() {
+    if is_on_job(seen) {
       match key {
         "s" => _ = expected.take_turn(:work(:strip, at))
         "m" => _ = expected.take_turn(:work(:mend, at))
@@ -280,7 +206,7 @@ test "each arrow picks the nearest section that way, around the farmhouse's dorm
     (left, [0, 0, 1, 2, 4, 4, 6, 6, 7, 8]),
   )
   arrival = states_of_week(1)
-      .first_where(state => state.week.settled().size == 2 and not state.is_showing_bill())
+      .first_where(state => state.week.settled().size == 2 and is_on_job(state))
     else panic("the crew reaches the farmhouse")
   for from, target in targets {
     var state = App { ..arrival, selected: from }

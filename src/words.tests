@@ -1,9 +1,9 @@
+import ./crews { idle_until, is_on_job, states_of_each_week, states_of_neglect, states_of_week }
 import ./player { hour_shown, press, screen_of, up }
-import ./view
 
 fn expect_warning_just_at_dusk(state: App) {
-  current = state.week.job() else return
-  if state.is_showing_bill() { return }
+  if not is_on_job(state) { return }
+  current = state.week.job() else panic("the crew is on a job")
 
   now = state.week.now
   screen = screen_of(state)
@@ -30,9 +30,9 @@ fn expect_warning_just_at_dusk(state: App) {
 
 test "the warning counts the open sections of every house, on the board too, whatever is pressed" {
   set_time_limit(120s)
-  for seen in view.states_of_roaming(u32(each(0..6))) {
+  for seen in states_of_week(u32(each(0..6)), drives: true) {
     expect_warning_just_at_dusk(seen)
-    if seen.week.crew_at is none or seen.is_showing_bill() { continue }
+    if not is_on_job(seen) { continue }
     expect_warning_just_at_dusk(App { ..seen, is_showing_board: true })
     if seen.week.now % 13 != 11 { continue }
     for keys in ["o", "m", "dd", "d1", "d2", "d3", "d4", "d5"] {
@@ -45,7 +45,7 @@ test "the warning counts the open sections of every house, on the board too, wha
 
 test "the warning at dusk gives tonight's chance and the open sections, and no other hour has it" {
   var telling_dusks = 0
-  for state in view.states_of_week(u32(each(0..12))) {
+  for state in states_of_week(u32(each(0..12))) {
     expect_warning_just_at_dusk(state)
     now = state.week.now
     if now % 13 != 11 or state.week.job() is none { continue }
@@ -57,7 +57,7 @@ test "the warning at dusk gives tonight's chance and the open sections, and no o
 
 test "on any house, no key takes the warning away until the last hour has been spent" {
   set_time_limit(120s)
-  for seen in view.states_of_neglect(each(0..5)) {
+  for seen in states_of_neglect(each(0..5)) {
     current = seen.week.job() else continue
     if seen.week.now % 13 != 11 { continue }
     for at in 0..current.roof.sections.size {
@@ -100,13 +100,13 @@ fn try_quote(state: App) -> Bool {
 }
 
 test "an order costs what was quoted, and its lumber can be used from the hour that was promised" {
-  expect view.states_of_each_week().count(state => try_quote(state)) > 0
+  expect states_of_each_week().count(state => try_quote(state)) > 0
 }
 
 test "on any house, at any hour, there's a true quote just when an order would be accepted" {
   set_time_limit(120s)
   var hours = Set<Int>()
-  for state in view.states_of_neglect(each(0..5)) {
+  for state in states_of_neglect(each(0..5)) {
     if try_quote(state) { _ = hours.add(state.week.now % 13) }
   }
 
@@ -114,7 +114,7 @@ test "on any house, at any hour, there's a true quote just when an order would b
 }
 
 test "the story of each turn says what was found, whether it rained and how much came in" {
-  for state in view.states_of_each_week() {
+  for state in states_of_each_week() {
     report = state.report else continue
     here = state.shown_house() else panic("a report is shown on a job")
     leaked = report.runoffs[here]?.leaked.sum() else 0
@@ -135,8 +135,7 @@ test "the story of each turn says what was found, whether it rained and how much
 }
 
 test "a job that starts in the last hour of light opens with the warning" {
-  arrival = view.states_of_week(4)
-      .first_where(state => state.week.now == 37 and state.report is none)
+  arrival = states_of_week(4).first_where(state => state.week.now == 37 and state.report is none)
     else panic("a job starts on Wednesday at 6pm")
   expect screen_of(arrival).contains("Last hour of light")
 }
@@ -148,21 +147,13 @@ test "the warning at dusk doesn't say a 85%" {
 }
 
 test "no sentence puts an article before a number, where it could be the wrong one" {
-  for state in view.states_of_each_week() {
+  for state in states_of_each_week() {
     screen = screen_of(state).lower_ascii()
     said = screen.words().list()
     for at in 1..said.size {
       expect not (said[at - 1] is "a" | "an" and said[at][0].is_digit())
     }
   }
-}
-
-// The crew has found rot in section 2, and has waited ever since.
-fn idle_until(now: Time) -> App {
-  var state = App(1)
-  state.take_turn(:work(:strip, 2))
-  while state.week.now < now { state.take_turn(:wait) }
-  App { ..state, selected: 2 }
 }
 
 // The last line below the picture, after those keys.
@@ -182,8 +173,8 @@ test "on Sunday night, nobody is told to wait for morning" {
 test "whenever a hint names a key, that key does what the hint says" {
   set_time_limit(120s)
   key = each("", "s", "m", "n", "t", "o")
-  for seen in view.states_of_week(1)
-      + view.states_of_roaming(1)
+  for seen in states_of_week(1)
+      + states_of_week(1, drives: true)
       + List.filled_by(90, turn => idle_until(turn + 1)) {
     var state = copy seen
     hint = press(edit state, key)
@@ -229,7 +220,7 @@ test "each refusal is put in its own words" {
 test "the story names the ceilings that this turn brought down, and no others" {
   var most = 0
   for seed in 0..12 {
-    states = view.states_of_week(u32(seed))
+    states = states_of_week(u32(seed))
     for step in 1..states.size {
       if states[step].week.now == states[step - 1].week.now { continue }
       before = states[step - 1].week.job() else panic("a turn is taken on a job")
@@ -311,7 +302,7 @@ test "after any turn, the screen says what leaked and fell in the other houses, 
   var most_fallen = 0, on_bills = 0, on_later_bills = 0
   for seed in 0..12 {
     var before = Week(u32(seed)), after = Week(u32(seed))
-    states = view.states_of_roaming(u32(seed))
+    states = states_of_week(u32(seed), drives: true)
     for step, state in states {
       here = state.shown_house() else continue
       if state.week.now > after.now { before = states[step - 1].week }
@@ -353,7 +344,7 @@ test "with every roof stripped, the reports and the warning still fit, on any ho
     if worn is some(at) { state.take_turn(:work(:strip, at)) } else { state.drive(next) }
     if state.notice is not none { state.take_turn(:wait) }
     screens.push(screen_of(state))
-    if not state.is_showing_bill() {
+    if is_on_job(state) {
       screens.push(screen_of(App { ..state, is_showing_board: true }))
     }
   }
@@ -368,8 +359,8 @@ test "with every roof stripped, the reports and the warning still fit, on any ho
 
 test "at night a job has the hint to press w, whatever else has been pressed" {
   set_time_limit(120s)
-  for seen in view.states_of_each_week() + [idle_until(12)] {
-    if seen.week.crew_at is none or seen.is_showing_bill() or seen.week.now % 13 != 12 { continue }
+  for seen in states_of_each_week() + [idle_until(12)] {
+    if not is_on_job(seen) or seen.week.now % 13 != 12 { continue }
     for keys in ["", "s", "o", "oo", "dd", "d1", "d2", "d5", up] {
       var state = copy seen
       screen = press(edit state, keys)
@@ -388,8 +379,8 @@ test "a job that starts at night has its story and the hint" {
 test "a story shows until its house is started, unless two other lines need the room" {
   set_time_limit(120s)
   keys = each("", "o")
-  for seen in view.states_of_each_week() {
-    if seen.week.crew_at is none or seen.is_showing_bill() { continue }
+  for seen in states_of_each_week() {
+    if not is_on_job(seen) { continue }
     var state = copy seen
     screen = press(edit state, keys)
     has_advice = state.week.now % 13 >= 11 or is_early_warning_due(state.week)
@@ -454,7 +445,7 @@ fn is_early_warning_due(game: Week) -> Bool {
 fn expect_early_warning_just_when_due(state: App) {
   game = state.week
   screen = screen_of(state)
-  is_due = is_early_warning_due(game) and not state.is_showing_bill()
+  is_due = is_early_warning_due(game) and is_on_job(state)
   expect screen.contains(early_warning) == is_due and not screen.contains("…")
   if not is_due { return }
 
@@ -467,9 +458,9 @@ test "the warning at 5pm is true, and is up just when it's due, whatever is pres
   set_time_limit(120s)
   var warnings = 0, with_quote = 0
   for seed in 0..12 {
-    for seen in view.states_of_roaming(u32(seed)) {
+    for seen in states_of_week(u32(seed), drives: true) {
       expect_early_warning_just_when_due(seen)
-      if seen.week.crew_at is none or seen.is_showing_bill() { continue }
+      if not is_on_job(seen) { continue }
       expect_early_warning_just_when_due(App { ..seen, is_showing_board: true })
       if seen.week.now % 13 != 10 { continue }
       for keys in ["o", "m", "n", "?\r", up, "dd", "d1", "d2", "d3", "d4", "d5"] {
@@ -506,8 +497,8 @@ test "on any day, I hear of a section that's open elsewhere while I can still go
   set_time_limit(120s)
   var days = Set<Int>()
   for seed in 0..12 {
-    for seen in view.states_of_roaming(u32(seed)) {
-      if seen.week.now % 13 != 10 or seen.is_showing_bill() { continue }
+    for seen in states_of_week(u32(seed), drives: true) {
+      if seen.week.now % 13 != 10 or not is_on_job(seen) { continue }
       for (house, at) in open_elsewhere(seen.week) {
         var state = copy seen
         expect press(edit state, "").contains("open elsewhere")
