@@ -1,6 +1,6 @@
 // Simple crews play many weeks, to check that the game rewards the choices that it's about. They
 // see only what a player sees.
-import ./calendar
+import ./clock
 import ./job { Job }
 import ./roof { Roof, Task }
 import ./runoff
@@ -10,7 +10,7 @@ data Crew { reads_forecast: Bool, strips_ahead: Bool }
 
 // Roughly what the rain would cost before the next chance to work, if the roof were left like this.
 fn risk(game: Week, current: Job, proposed: Roof) -> Int {
-  last = if calendar.is_night(game.now + 1) { game.now + 1 } else { game.now }
+  last = if clock.is_night(game.now + 1) { game.now + 1 } else { game.now }
   var cost = 0
   for turn in game.now..=last {
     odds = game.odds(turn)
@@ -43,7 +43,7 @@ fn worth(crew: Crew, task: Task, section: roof.Section) -> Int {
 }
 
 fn choose(crew: Crew, game: Week, current: Job) -> Move {
-  if calendar.is_night(game.now) { return :wait }
+  if clock.is_night(game.now) { return :wait }
   caution = if crew.reads_forecast { 1 } else { 0 }
   var best = Move.wait, best_score = -caution * risk(game, current, current.roof)
   for at, section in current.roof.sections {

@@ -1,7 +1,7 @@
 // Crews that play a week for the tests, and the states that they see on the way.
 import random
 import ./app { App }
-import ./calendar
+import ./clock
 import ./houses
 import ./week { hasty_move }
 
@@ -61,7 +61,7 @@ pub fn states_of_neglect(job_index: Size) -> List<App> {
   while state.week.job() is some(current) {
     worn = current.roof.sections.find_where(section => section.surface is :worn)
     state.take_turn(
-      if worn is some(at) and not calendar.is_night(state.week.now) {
+      if worn is some(at) and not clock.is_night(state.week.now) {
         :work(:strip, at)
       } else {
         :wait

@@ -1,6 +1,7 @@
 // Crews that drive between the houses, checked against the ticket's rules.
 import random
 import ./calendar
+import ./clock
 import ./houses
 import ./roof { Task }
 import ./runoff
@@ -21,9 +22,15 @@ test "a drive is free until the first turn, and then takes an hour and starts no
 
 test "a drive is refused at night, at 6pm on Sunday and to the crew's own house" {
   expect Week(1).drive_refusal(0) == some(:already_there)
-  for now in 1..91 {
+  for now in 1..clock.weeks_end {
     expect after_waiting(Week(1), now).drive_refusal(1)
-      == if now % 13 == 12 { some(:too_dark) } else if now == 89 { some(:last_hour) } else { none }
+      == if clock.is_night(now) {
+        some(:too_dark)
+      } else if now == clock.sunday_6pm {
+        some(:last_hour)
+      } else {
+        none
+      }
   }
 }
 
@@ -46,14 +53,14 @@ test "after a bill, a drive is free even at night or at 6pm on Sunday, but not t
 }
 
 test "a job that's finished in Sunday's last hour ends the week, unless another is under way" {
-  expect cottage_finished_at(Week(7), 89).crew_at is none
+  expect cottage_finished_at(Week(7), clock.sunday_6pm).crew_at is none
 
   var game = Week(7)
   _ = game.drive(2)
   _ = game.take_turn(:wait)
   _ = game.drive(0)
-  game = cottage_finished_at(game, 89)
-  expect game.crew_at == some(2) and game.now == 90
+  game = cottage_finished_at(game, clock.sunday_6pm)
+  expect game.crew_at == some(2) and game.now == clock.sunday_night
 
   // The crew may spend the night at a new house, which that starts.
   _ = game.drive(4)
@@ -123,7 +130,7 @@ fn can_finish(take game: Week, house: Size) -> Bool {
       }
     }
 
-    _ = game.take_turn(if calendar.is_night(game.now) { :wait } else { move })
+    _ = game.take_turn(if clock.is_night(game.now) { :wait } else { move })
   }
 
   game.sites[house].job.roof.is_finished()
@@ -135,7 +142,7 @@ fn nearly_finished(seed: u32, house: Size) -> Week {
   var game = Week(seed), rng = random.new(seed)
   _ = game.drive(house) catch _ { none }
   hours = 2 + rng.below(5)
-  while game.now < 78 and game.sites[house].job.roof.hours_of_work() > hours {
+  while game.now < clock.sunday_7am and game.sites[house].job.roof.hours_of_work() > hours {
     if rng.below(8) == 0 {
       game.order_lumber() catch _ {}
     }
@@ -144,11 +151,16 @@ fn nearly_finished(seed: u32, house: Size) -> Week {
   }
 
   _ = game.drive(if rng.below(2) == 0 { house } else { rng.below(5) }) catch _ { none }
-  after_waiting(game, 85 - game.now)
+  after_waiting(game, clock.sunday_2pm - game.now)
 }
 
 fn with_hidden_rot(game: Week, has_rot: Bool) -> Week {
-  week.with_secrets(game, List.filled(91, has_rot), List.filled(91, false), none)
+  week.with_secrets(
+    game,
+    List.filled(clock.weeks_end, has_rot),
+    List.filled(clock.weeks_end, false),
+    none,
+  )
 }
 
 test "once the yard has closed, an unmarked house can be finished, unless it hides rot" {
@@ -197,14 +209,14 @@ fn roam_keeping_books(seed: u32) -> Week {
   while crew is some(here) {
     expect game.crew_at == crew and game.now == idle.now
     rot = game.sites[here].job.roof.sections.count(each => each.visible_boards() == some(:rotten))
-    if rot > 0 and game.now <= 84 and rng.below(2) == 0 {
+    if rot > 0 and game.now <= clock.sunday_1pm and rng.below(2) == 0 {
       game.order_lumber()
       books[here].pay -= 60 + 20 * rot
     }
 
     if rng.below(if is_free { 2 } else { 6 }) == 0 {
       (before, to) = (copy game, Size(rng.below(5)))
-      is_hour_fit = is_free or (game.now % 13 != 12 and game.now != 89)
+      is_hour_fit = is_free or (not clock.is_night(game.now) and game.now != clock.sunday_6pm)
       is_allowed = is_hour_fit and to != here and books[to].stage is not :settled
       _ = game.drive(to) catch _ {
         expect not is_allowed and game == before
@@ -238,7 +250,7 @@ fn roam_keeping_books(seed: u32) -> Week {
         books[index].water[site.job.roof.sections[at].place.column] += amount
       }
 
-      if books[index].left == 0 or idle.now == 91 {
+      if books[index].left == 0 or idle.now == clock.weeks_end {
         books[index].settle(houses.all[index])
         is_free = true
       }
@@ -246,7 +258,7 @@ fn roam_keeping_books(seed: u32) -> Week {
 
     if is_free {
       crew = books.find_where(book => book.stage is :started)
-      if crew is none and idle.now < 90 {
+      if crew is none and idle.now < clock.sunday_night {
         crew = books.find_where(book => book.stage is :unstarted)
       }
     }

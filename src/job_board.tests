@@ -1,5 +1,6 @@
 import ./app { App }
 import ./calendar
+import ./clock
 import ./crews { is_on_job, states_of_week }
 import ./player { escape, expect_after, left, one_line, press, up }
 
@@ -19,12 +20,12 @@ fn tasks_left(covering: Roof) -> Int {
 fn is_past_saving(game: Week, at: Size) -> Bool {
   if game.sites[at].stage is :settled { return false }
   has_rot = game.sites[at].job.roof.sections.any(each => each.visible_boards() == some(:rotten))
-  if has_rot and game.now > 6 * 13 + 6 { return true }  // after 1pm on Sunday
+  if has_rot and game.now > clock.sunday_1pm { return true }
 
   var needed = tasks_left(game.sites[at].job.roof)
   if game.crew_at != some(at) and not game.is_drive_free { needed += 1 }
-  for turn in game.now..91 {
-    if turn % 13 != 12 { needed -= 1 }
+  for turn in game.now..clock.weeks_end {
+    if not clock.is_night(turn) { needed -= 1 }
   }
 
   needed > 0
@@ -49,7 +50,7 @@ fn expected_facts(game: Week, at: Size) -> Text {
     + "{shingled} of {sections.size} shingled, {open} open"
 
   // The first turn at which anything there could be mended.
-  for turn in game.now..91 {
+  for turn in game.now..clock.weeks_end {
     for section in 0..sections.size {
       if current.roof.refusal(:mend, section, turn) is not none { continue }
       if turn == game.now { return "{text}, lumber is here" }
@@ -305,10 +306,10 @@ test "a house that ties with the hours left is finished in the week's last hour"
   _ = press(edit state, "{"w".repeat(70)}d4")
   while not state.is_showing_bill() {
     expect not marked(state).has(4)
-    _ = press(edit state, if calendar.is_night(state.week.now) { "w" } else { "ns" })
+    _ = press(edit state, if clock.is_night(state.week.now) { "w" } else { "ns" })
   }
 
-  expect state.week.now == 90 and state.week.sites[3].job.roof.is_finished()
+  expect state.week.now == clock.sunday_night and state.week.sites[3].job.roof.is_finished()
 }
 
 test "reading the marks costs nothing" {

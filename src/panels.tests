@@ -2,6 +2,7 @@ import random
 import extra/tui { Color, Frame }
 import ./app { App }
 import ./calendar
+import ./clock
 import ./crews { is_on_job, states_of_each_week, states_of_week }
 import ./houses
 import ./player { down, hour_shown, left, one_line, press, right, screen_of, up }
@@ -265,7 +266,7 @@ test "on any house, no key uncovers a section unless the screen has said so of t
       is_due = is_on_job(state)
         and has_tarp_and_lumber(current.roof.sections[state.selected], state.week.now)
       expect screen.contains(tarp_warning) == is_due and not screen.contains("…")
-      if is_due and calendar.is_night(state.week.now) { warnings_at_night += 1 }
+      if is_due and clock.is_night(state.week.now) { warnings_at_night += 1 }
 
       before = copy state
       next = press(edit state, keys[rng.below(keys.size)])

@@ -1,4 +1,5 @@
 import ./app { App }
+import ./clock
 import ./crews { states_of_each_week }
 import ./houses
 import ./player { press, screen_of }
@@ -49,8 +50,7 @@ fn expected_label(section: Section, now: Int) -> Text? {
     some(:sound) => "tarp"
     some(:rotten) => "ROT"
     some(:ordered(due)) if due <= now => "mend"
-    some(:ordered(due)) =>
-      "rot {List.filled_by(due - now, ahead => now + ahead).count(turn => turn % 13 != 12)}h"
+    some(:ordered(due)) => "rot {clock.working_hours(now, due)}h"
   }
 }
 

@@ -1,4 +1,5 @@
 import random
+import ./clock
 import ./crews { is_on_job, states_of_each_week, states_of_neglect, states_of_week }
 import ./player { down, escape, left, one_line, press, press_or_quit, render, right, screen_of, up }
 
@@ -124,7 +125,7 @@ test "q asks on every screen from the first turn to the books, and declining cha
 test "q asks on the bill of a job that ends the week before Sunday night" {
   var state = App(7)
   expect press(edit state, "snsnsns{"w".repeat(82)}n").contains("Job done")
-  expect state.week.now == 90 and state.week.job() is none
+  expect state.week.now == clock.sunday_night and state.week.job() is none
   expect_safe_quit_on_each_page(state)
 }
 
@@ -252,11 +253,11 @@ test "the header gives the day, the working hours that are left and the job, all
   for state in states_of_each_week() {
     house = state.shown_job()?.house else continue
     now = state.week.now
-    hours = List.filled_by(91 - now, ahead => now + ahead).count(turn => turn % 13 != 12)
+    hours = clock.working_hours(now, clock.weeks_end)
     index = houses.all.find(house) else panic("it's one of the week's houses")
     shown = one_line(screen_of(state).lines()[0])
     expect shown.starts_with(
-      "{days[now / 13]}, {hours.with_noun("hour", "hours")} left Job {index + 1}/5: {house.name} "
+      "{days[clock.day_of(now)]}, {hours.with_noun("hour", "hours")} left Job {index + 1}/5: {house.name} "
     )
   }
 }

@@ -1,3 +1,5 @@
+import ./clock
+
 test "a seed always gives the same week" (seed: u32) { expect Weather(seed) == Weather(seed) }
 
 test "a chance of n percent is wet on exactly n of the hundred rolls" {
@@ -37,7 +39,7 @@ test "every week starts fair and turns unsettled" (seed: u32) {
 
 test "a night brings three hours' rain" (seed: u32, turn: Turn) {
   rain = Weather(seed).odds(turn).rain
-  expect if calendar.is_night(turn) { rain is 3 | 6 | 9 } else { rain is 1..=3 }
+  expect if clock.is_night(turn) { rain is 3 | 6 | 9 } else { rain is 1..=3 }
 }
 
 // Sets the dice so that just the turns that `is_wet` picks get rain, as far as their odds allow.

@@ -1,3 +1,5 @@
+import ./clock
+
 // Takes whichever legal move `choice` picks, after ordering any lumber that's needed.
 fn take_any_turn(edit week: Week, choice: Size) -> Report {
   week.order_lumber() catch _ {}
@@ -5,7 +7,7 @@ fn take_any_turn(edit week: Week, choice: Size) -> Report {
   var moves: List<Move> = [:wait]
   for at in 0..current.roof.sections.size {
     for task in Task.all {
-      if not calendar.is_night(week.now) and current.roof.refusal(task, at, week.now) is none {
+      if not clock.is_night(week.now) and current.roof.refusal(task, at, week.now) is none {
         moves.push(:work(task, at))
       }
     }
@@ -55,7 +57,7 @@ test "an unfinished job is settled after Sunday night, with no bonus" {
 // A crew that gets through the houses, but strips ahead and leaves sections open on the way.
 pub fn hasty_move(week: Week, edit rng: random.Rng) -> Move {
   current = week.job() else panic("the week is over")
-  if calendar.is_night(week.now) { return :wait }
+  if clock.is_night(week.now) { return :wait }
   var places = List.filled_by(current.roof.sections.size, at => Size(at))
   rng.shuffle(edit places)
   tasks: List<Task> = if rng.below(10) == 0 { [:tarp] } else { [:shingle, :mend, :strip] }
@@ -78,7 +80,7 @@ fn play_keeping_books(seed: u32) -> Week {
       current = week.job() else return week
       expect current.house == house and week.earnings() == books
       rot = current.roof.sections.count(section => section.visible_boards() == some(:rotten))
-      if rot > 0 and week.now <= 84 and rng.below(2) == 0 {
+      if rot > 0 and week.now <= clock.sunday_1pm and rng.below(2) == 0 {
         week.order_lumber()
         pay -= 60 + 20 * rot
       }
@@ -87,7 +89,7 @@ fn play_keeping_books(seed: u32) -> Week {
       if report.move is some(:work(:shingle, _)) { (pay, left) = (pay + 200, left - 1) }
       flow = report.runoffs[index] else panic("it rains on the crew's house")
       for at, place in house.layout() { water[place.column] += flow.leaked[at] }
-      expect (week.settled().size > index) == (left == 0 or week.now == 91)
+      expect (week.settled().size > index) == (left == 0 or week.now == clock.weeks_end)
     }
 
     if left == 0 { pay += house.bonus }

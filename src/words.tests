@@ -1,3 +1,4 @@
+import ./clock
 import ./crews { idle_until, is_on_job, states_of_each_week, states_of_neglect, states_of_week }
 import ./player { hour_shown, press, screen_of, up }
 
@@ -7,8 +8,8 @@ fn expect_warning_just_at_dusk(state: App) {
 
   now = state.week.now
   screen = screen_of(state)
-  expect screen.contains("Last hour of light") == (now % 13 == 11)
-  if now % 13 != 11 { return }
+  expect screen.contains("Last hour of light") == clock.is_6pm(now)
+  if not clock.is_6pm(now) { return }
 
   var open = 0
   for site in state.week.sites {
@@ -18,7 +19,7 @@ fn expect_warning_just_at_dusk(state: App) {
 
   elsewhere = open - current.roof.sections.count(section => section.surface is :open)
   sections = open.with_noun("section", "sections")
-  tonight = state.week.odds(now + 1).chance
+  tonight = state.week.odds(clock.tonight(now)).chance
   warning = if elsewhere == 0 {
     "with {sections} open. Chance of rain tonight: {tonight}%."
   } else {
@@ -34,7 +35,7 @@ test "the warning counts the open sections of every house, on the board too, wha
     expect_warning_just_at_dusk(seen)
     if not is_on_job(seen) { continue }
     expect_warning_just_at_dusk(App { ..seen, is_showing_board: true })
-    if seen.week.now % 13 != 11 { continue }
+    if not clock.is_6pm(seen.week.now) { continue }
     for keys in ["o", "m", "dd", "d1", "d2", "d3", "d4", "d5"] {
       var state = copy seen
       _ = press(edit state, keys)
@@ -48,7 +49,7 @@ test "the warning at dusk gives tonight's chance and the open sections, and no o
   for state in states_of_week(u32(each(0..12))) {
     expect_warning_just_at_dusk(state)
     now = state.week.now
-    if now % 13 != 11 or state.week.job() is none { continue }
+    if not clock.is_6pm(now) or state.week.job() is none { continue }
     if state.week.odds(now + 1).chance != state.week.odds(now).chance { telling_dusks += 1 }
   }
 
@@ -59,7 +60,7 @@ test "on any house, no key takes the warning away until the last hour has been s
   set_time_limit(120s)
   for seen in states_of_neglect(each(0..5)) {
     current = seen.week.job() else continue
-    if seen.week.now % 13 != 11 { continue }
+    if not clock.is_6pm(seen.week.now) { continue }
     for at in 0..current.roof.sections.size {
       for keys in ["s", "m", "n", "t", "w", "o", "oo", "om", "o?\r", "o{up}"] {
         var state = App { ..seen, selected: at }
@@ -90,10 +91,10 @@ fn try_quote(state: App) -> Bool {
   expect answer.contains("The yard will have it here by {calendar.hour_name(due)}.")
 
   price = before.bill().total() - after.bill().total()
-  hour: Text = if due % 13 == 12 { "night (7pm)" } else { calendar.hour_name(due) }
+  hour: Text = if clock.is_night(due) { "night (7pm)" } else { calendar.hour_name(due) }
   if state.notice is none {
     expect screen.contains("Press o to order lumber for ${price}, by {hour}.")
-    expect screen.contains("Press w to wait for morning.") == (state.week.now % 13 == 12)
+    expect screen.contains("Press w to wait for morning.") == clock.is_night(state.week.now)
   }
 
   true
@@ -107,10 +108,10 @@ test "on any house, at any hour, there's a true quote just when an order would b
   set_time_limit(120s)
   var hours = Set<Int>()
   for state in states_of_neglect(each(0..5)) {
-    if try_quote(state) { _ = hours.add(state.week.now % 13) }
+    if try_quote(state) { _ = hours.add(clock.hour_of(state.week.now)) }
   }
 
-  expect hours.size == 13
+  expect hours.size == clock.turns_per_day
 }
 
 test "the story of each turn says what was found, whether it rained and how much came in" {
@@ -167,7 +168,7 @@ test "late on Sunday, nobody is told to order lumber" {
 }
 
 test "on Sunday night, nobody is told to wait for morning" {
-  expect not hint_after(idle_until(90), each("", "m")).contains("morning")
+  expect not hint_after(idle_until(clock.sunday_night), each("", "m")).contains("morning")
 }
 
 test "whenever a hint names a key, that key does what the hint says" {
@@ -175,7 +176,7 @@ test "whenever a hint names a key, that key does what the hint says" {
   key = each("", "s", "m", "n", "t", "o")
   for seen in states_of_week(1)
       + states_of_week(1, drives: true)
-      + List.filled_by(90, turn => idle_until(turn + 1)) {
+      + List.filled_by(clock.sunday_night, turn => idle_until(turn + 1)) {
     var state = copy seen
     hint = press(edit state, key)
     if hint.contains("Press o to order") {
@@ -360,7 +361,7 @@ test "with every roof stripped, the reports and the warning still fit, on any ho
 test "at night a job has the hint to press w, whatever else has been pressed" {
   set_time_limit(120s)
   for seen in states_of_each_week() + [idle_until(12)] {
-    if not is_on_job(seen) or seen.week.now % 13 != 12 { continue }
+    if not is_on_job(seen) or not clock.is_night(seen.week.now) { continue }
     for keys in ["", "s", "o", "oo", "dd", "d1", "d2", "d5", up] {
       var state = copy seen
       screen = press(edit state, keys)
@@ -383,7 +384,9 @@ test "a story shows until its house is started, unless two other lines need the 
     if not is_on_job(seen) { continue }
     var state = copy seen
     screen = press(edit state, keys)
-    has_advice = state.week.now % 13 >= 11 or is_early_warning_due(state.week)
+    has_advice = clock.is_6pm(state.week.now)
+      or clock.is_night(state.week.now)
+      or is_early_warning_due(state.week)
     others = [state.report is not none, state.notice is not none, has_advice]
     for at, site in state.week.sites {
       is_due = state.week.crew_at == some(at)
@@ -439,7 +442,7 @@ fn open_elsewhere(game: Week) -> List<(Size, Size)> {
 }
 
 fn is_early_warning_due(game: Week) -> Bool {
-  game.now % 13 == 10 and not open_elsewhere(game).is_empty()
+  clock.is_5pm(game.now) and not open_elsewhere(game).is_empty()
 }
 
 fn expect_early_warning_just_when_due(state: App) {
@@ -450,7 +453,7 @@ fn expect_early_warning_just_when_due(state: App) {
   if not is_due { return }
 
   sections = open_elsewhere(game).size.with_noun("section", "sections")
-  tonight = game.odds(game.now / 13 * 13 + 12).chance
+  tonight = game.odds(clock.tonight(game.now)).chance
   expect screen.contains(": {sections} open elsewhere. Rain chance tonight: {tonight}%.")
 }
 
@@ -462,7 +465,7 @@ test "the warning at 5pm is true, and is up just when it's due, whatever is pres
       expect_early_warning_just_when_due(seen)
       if not is_on_job(seen) { continue }
       expect_early_warning_just_when_due(App { ..seen, is_showing_board: true })
-      if seen.week.now % 13 != 10 { continue }
+      if not clock.is_5pm(seen.week.now) { continue }
       for keys in ["o", "m", "n", "?\r", up, "dd", "d1", "d2", "d3", "d4", "d5"] {
         var state = copy seen
         _ = press(edit state, keys)
@@ -498,7 +501,7 @@ test "on any day, I hear of a section that's open elsewhere while I can still go
   var days = Set<Int>()
   for seed in 0..12 {
     for seen in states_of_week(u32(seed), drives: true) {
-      if seen.week.now % 13 != 10 or not is_on_job(seen) { continue }
+      if not clock.is_5pm(seen.week.now) or not is_on_job(seen) { continue }
       for (house, at) in open_elsewhere(seen.week) {
         var state = copy seen
         expect press(edit state, "").contains("open elsewhere")
@@ -506,8 +509,8 @@ test "on any day, I hear of a section that's open elsewhere while I can still go
         state.selected = at
         _ = press(edit state, "t")
         expect state.week.sites[house].job.roof.sections[at].surface is :tarped
-        expect state.week.now / 13 == seen.week.now / 13
-        _ = days.add(seen.week.now / 13)
+        expect clock.day_of(state.week.now) == clock.day_of(seen.week.now)
+        _ = days.add(clock.day_of(seen.week.now))
       }
     }
   }
