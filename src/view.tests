@@ -47,12 +47,6 @@ test "rot is found, ordered for, waited on and mended" {
   expect press(edit state, "wm").contains("Ready to shingle")
 }
 
-test "dusk brings a warning, and night stops the work" {
-  var state = App(1)
-  expect press(edit state, "s" + "w".repeat(10)).contains("Last hour of light, with 1 section open")
-  expect press(edit state, "wt").contains("It's too dark to work.")
-}
-
 test "a roof left open all week ruins a ceiling, which is announced once and billed" {
   var state = App(1), screens: List<Text> = [press(edit state, "s")]
   while not state.is_showing_bill() { screens.push(press(edit state, "w")) }

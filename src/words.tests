@@ -1,78 +1,10 @@
 import ./clock
 import ./crews { idle_until, is_on_job, states_of_each_week, states_of_neglect, states_of_week }
 import ./player { hour_shown, press, screen_of, up }
-
-fn expect_warning_just_at_dusk(state: App) {
-  if not is_on_job(state) { return }
-  current = state.week.job() else panic("the crew is on a job")
-
-  now = state.week.now
-  screen = screen_of(state)
-  expect screen.contains("Last hour of light") == clock.is_6pm(now)
-  if not clock.is_6pm(now) { return }
-
-  var open = 0
-  for site in state.week.sites {
-    if site.stage is :settled { continue }
-    open += site.job.roof.sections.count(section => section.surface is :open)
-  }
-
-  elsewhere = open - current.roof.sections.count(section => section.surface is :open)
-  sections = open.with_noun("section", "sections")
-  tonight = state.week.odds(clock.tonight(now)).chance
-  warning = if elsewhere == 0 {
-    "with {sections} open. Chance of rain tonight: {tonight}%."
-  } else {
-    ": {sections} open ({elsewhere} elsewhere). Rain chance tonight: {tonight}%."
-  }
-
-  expect screen.contains(warning)
-}
-
-test "the warning counts the open sections of every house, on the board too, whatever is pressed" {
-  set_time_limit(120s)
-  for seen in states_of_week(u32(each(0..6)), drives: true) {
-    expect_warning_just_at_dusk(seen)
-    if not is_on_job(seen) { continue }
-    expect_warning_just_at_dusk(App { ..seen, is_showing_board: true })
-    if not clock.is_6pm(seen.week.now) { continue }
-    for keys in ["o", "m", "dd", "d1", "d2", "d3", "d4", "d5"] {
-      var state = copy seen
-      _ = press(edit state, keys)
-      expect_warning_just_at_dusk(state)
-    }
-  }
-}
-
-test "the warning at dusk gives tonight's chance and the open sections, and no other hour has it" {
-  var telling_dusks = 0
-  for state in states_of_week(u32(each(0..12))) {
-    expect_warning_just_at_dusk(state)
-    now = state.week.now
-    if not clock.is_6pm(now) or state.week.job() is none { continue }
-    if state.week.odds(now + 1).chance != state.week.odds(now).chance { telling_dusks += 1 }
-  }
-
-  expect telling_dusks > 0
-}
-
-test "on any house, no key takes the warning away until the last hour has been spent" {
-  set_time_limit(120s)
-  for seen in states_of_neglect(each(0..5)) {
-    current = seen.week.job() else continue
-    if not clock.is_6pm(seen.week.now) { continue }
-    for at in 0..current.roof.sections.size {
-      for keys in ["s", "m", "n", "t", "w", "o", "oo", "om", "o?\r", "o{up}"] {
-        var state = App { ..seen, selected: at }
-        _ = press(edit state, keys)
-        expect_warning_just_at_dusk(state)
-      }
-    }
-  }
-}
+import ./warnings { is_early_warning_due }
 
 // Presses o, and compares what happens with what the screen had offered. True if lumber was bought.
-fn try_quote(state: App) -> Bool {
+pub fn try_quote(state: App) -> Bool {
   before = state.week.job() else return false
   screen = screen_of(state)
   var ordered = copy state
@@ -133,12 +65,6 @@ test "the story of each turn says what was found, whether it rained and how much
       expect story.contains("it: sound.") == is_sound and story.contains("it: rot!") == not is_sound
     }
   }
-}
-
-test "a job that starts in the last hour of light opens with the warning" {
-  arrival = states_of_week(4).first_where(state => state.week.now == 37 and state.report is none)
-    else panic("a job starts on Wednesday at 6pm")
-  expect screen_of(arrival).contains("Last hour of light")
 }
 
 test "the warning at dusk doesn't say a 85%" {
@@ -244,20 +170,6 @@ test "the story names the ceilings that this turn brought down, and no others" {
   expect most > 1
 }
 
-test "the warning of the night outlasts a refused key and an order" {
-  var state = App(25)
-  for (keys, answer, lumber) in [
-    ("{"w".repeat(10)}s", "Jo strips it: rot! Rain! 4 units leak in.", "$0"),
-    ("n", "Nails won't hold in rot.", "$0"),
-    ("o", "The yard will have it here by 7am.", "-$80"),
-  ] {
-    screen = press(edit state, keys)
-    expect screen.contains(answer) and screen.contains("Monday, 73 hours left")
-    expect screen.contains("│ Lumber{lumber.pad_start(16)} │")
-    expect screen.contains("with 1 section open. Chance of rain tonight: 30%.")
-  }
-}
-
 test "at 6pm, lumber is quoted for the morning along with the report and the warning" {
   var state = App(25)
   screen = press(edit state, "{"w".repeat(10)}s")
@@ -336,28 +248,6 @@ test "after any turn, the screen says what leaked and fell in the other houses, 
   expect most_fallen > 1 and on_bills > on_later_bills > 0
 }
 
-test "with every roof stripped, the reports and the warning still fit, on any house and the board" {
-  set_time_limit(120s)
-  var state = App(7), screens = List<Text>()
-  while state.week.job() is some(current) {
-    worn = current.roof.sections.find_where(section => section.surface is :worn)
-    next = state.week.sites.find_where(site => site.stage is :unstarted) else state.week.now % 5
-    if worn is some(at) { state.take_turn(:work(:strip, at)) } else { state.drive(next) }
-    if state.notice is not none { state.take_turn(:wait) }
-    screens.push(screen_of(state))
-    if is_on_job(state) {
-      screens.push(screen_of(App { ..state, is_showing_board: true }))
-    }
-  }
-
-  expect screens.all(screen => not screen.contains("…"))
-  expect screens.any(screen => screen.contains("37 sections open ("))
-  expect screens.any(screen => screen.contains("31 sections open elsewhere."))
-  expect screens.any(
-    screen => screen.contains("297 units leaked in elsewhere, and 0 ceilings fell.")
-  )
-}
-
 test "at night a job has the hint to press w, whatever else has been pressed" {
   set_time_limit(120s)
   for seen in states_of_each_week() + [idle_until(12)] {
@@ -395,125 +285,4 @@ test "a story shows until its house is started, unless two other lines need the 
       for line in site.job.house.story.lines() { expect screen.contains(line) == is_due }
     }
   }
-}
-
-const early_warning = "Two hours of light"
-
-test "at 5pm I'm warned of a roof that's open elsewhere, in time to drive back and tarp it" {
-  var state = App(16)
-  warning = "{early_warning}: 1 section open elsewhere. Rain chance tonight: 75%."
-  at_four = press(edit state, "sd2{"w".repeat(7)}")
-  expect hour_shown(at_four) == "4pm" and not at_four.contains("tonight")
-  for keys in ["w", "d", "d"] {
-    screen = press(edit state, keys)
-    expect hour_shown(screen) == "5pm" and screen.contains(warning)
-  }
-
-  refused = press(edit state, "n")
-  expect refused.contains("The old shingles are still on") and refused.contains(warning)
-
-  back = press(edit state, "d1")
-  expect back.contains("Job 1/5") and not back.contains(early_warning)
-  expect back.contains("Last hour of light, with 1 section open. Chance of rain tonight: 75%.")
-
-  morning = press(edit state, "tw")
-  expect morning.contains("Tuesday") and morning.contains("32 = 32 gutter + 0 inside")
-}
-
-test "there's no warning at 5pm for the crew's own roof, or for one that's under a tarp" {
-  var state = App(16)
-  for keys in [each("s{"w".repeat(9)}", "std2{"w".repeat(7)}"), "d"] {
-    screen = press(edit state, keys)
-    expect hour_shown(screen) == "5pm" and not screen.contains("tonight")
-  }
-}
-
-// The house and the number of each open section, on the unsettled houses other than the crew's.
-fn open_elsewhere(game: Week) -> List<(Size, Size)> {
-  var found = List<(Size, Size)>()
-  for house, site in game.sites {
-    if site.stage is :settled or game.crew_at == some(house) { continue }
-    for at, section in site.job.roof.sections {
-      if section.surface is :open { found.push((house, at)) }
-    }
-  }
-
-  found
-}
-
-fn is_early_warning_due(game: Week) -> Bool {
-  clock.is_5pm(game.now) and not open_elsewhere(game).is_empty()
-}
-
-fn expect_early_warning_just_when_due(state: App) {
-  game = state.week
-  screen = screen_of(state)
-  is_due = is_early_warning_due(game) and is_on_job(state)
-  expect screen.contains(early_warning) == is_due and not screen.contains("…")
-  if not is_due { return }
-
-  sections = open_elsewhere(game).size.with_noun("section", "sections")
-  tonight = game.odds(clock.tonight(game.now)).chance
-  expect screen.contains(": {sections} open elsewhere. Rain chance tonight: {tonight}%.")
-}
-
-test "the warning at 5pm is true, and is up just when it's due, whatever is pressed" {
-  set_time_limit(120s)
-  var warnings = 0, with_quote = 0
-  for seed in 0..12 {
-    for seen in states_of_week(u32(seed), drives: true) {
-      expect_early_warning_just_when_due(seen)
-      if not is_on_job(seen) { continue }
-      expect_early_warning_just_when_due(App { ..seen, is_showing_board: true })
-      if not clock.is_5pm(seen.week.now) { continue }
-      for keys in ["o", "m", "n", "?\r", up, "dd", "d1", "d2", "d3", "d4", "d5"] {
-        var state = copy seen
-        _ = press(edit state, keys)
-        expect_early_warning_just_when_due(state)
-      }
-
-      if not is_early_warning_due(seen.week) { continue }
-      warnings += 1
-      if try_quote(seen) { with_quote += 1 }
-    }
-  }
-
-  expect warnings > with_quote > 0
-}
-
-test "after a bill at 5pm, the warning follows the crew through its free drives" {
-  var state = App(7)
-  for (keys, is_due) in [
-    ("d3sd1{"sn".repeat(4)}", false),  // the cottage's bill
-    ("\r", false),                     // back at the farmhouse, which has the open section
-    ("d2", true),
-    ("d5", true),
-    ("d3", false),
-  ] {
-    expect press(edit state, keys).contains("1 section open elsewhere") == is_due
-    expect state.week.now == 10
-    expect_early_warning_just_when_due(state)
-  }
-}
-
-test "on any day, I hear of a section that's open elsewhere while I can still go and tarp it" {
-  set_time_limit(120s)
-  var days = Set<Int>()
-  for seed in 0..12 {
-    for seen in states_of_week(u32(seed), drives: true) {
-      if not clock.is_5pm(seen.week.now) or not is_on_job(seen) { continue }
-      for (house, at) in open_elsewhere(seen.week) {
-        var state = copy seen
-        expect press(edit state, "").contains("open elsewhere")
-        _ = press(edit state, "d{house + 1}")
-        state.selected = at
-        _ = press(edit state, "t")
-        expect state.week.sites[house].job.roof.sections[at].surface is :tarped
-        expect clock.day_of(state.week.now) == clock.day_of(seen.week.now)
-        _ = days.add(clock.day_of(seen.week.now))
-      }
-    }
-  }
-
-  expect days.size == 7
 }
