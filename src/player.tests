@@ -44,3 +44,9 @@ pub fn expect_after(edit state: App, keys: Str, parts: [Str]) {
   for part in parts { expect screen.contains(part) }
   expect not screen.contains("…")
 }
+
+// The last line below the picture, after those keys.
+pub fn hint_after(take state: App, keys: Str) -> Text {
+  screen = press(edit state, keys)
+  screen.lines()[20..23].last_where(line => not line.is_blank()) else panic("nothing is said")
+}

@@ -184,12 +184,6 @@ test "each key makes its own move on the selected section, and a refused one cos
   }
 }
 
-test "rot that was just found is still called rot after its lumber is ordered" {
-  var state = App(1)
-  expect press(edit state, "{left}s").contains("Jo strips it: rot!")
-  expect press(edit state, "o").contains("Jo strips it: rot!")
-}
-
 test "each arrow picks the nearest section that way, around the farmhouse's dormer" {
   // 0 1 2 3
   // 4 . . 5

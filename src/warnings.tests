@@ -3,8 +3,8 @@ import ./app { App }
 import ./clock
 import ./crews { is_on_job, states_of_neglect, states_of_week }
 import ./player { hour_shown, press, screen_of, up }
+import ./quotes { try_quote }
 import ./week { Week }
-import ./words { try_quote }
 
 const early_warning = "Two hours of light"
 const last_warning = "Last hour of light"
