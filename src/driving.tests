@@ -1,8 +1,11 @@
-// Crews that drive between the houses, checked against the ticket's rules.
+// The rules of driving, tried on the week itself and as a player sees them.
 import random
+import ./app { App }
 import ./calendar
 import ./clock
 import ./houses
+import ./job_board { expect_on_board, read_board }
+import ./player { expect_after, press }
 import ./roof { Task }
 import ./runoff
 import ./week { Stage, Week }
@@ -12,12 +15,47 @@ fn after_waiting(take game: Week, turns: Int) -> Week {
   game
 }
 
+// Week 7's cottage has no rot. The crew does all of it but the last shingles, and waits until then.
+fn cottage_finished_at(take game: Week, turn: Int) -> Week {
+  for at in reverse 0..4 {
+    _ = game.take_turn(:work(:strip, at))
+    if at == 0 { game = after_waiting(game, turn - game.now) }
+    _ = game.take_turn(:work(:shingle, at))
+  }
+
+  game
+}
+
+// A hasty turn, or now and then a try at a drive, and any order that's called for.
+fn roam(edit game: Week, edit rng: random.Rng) {
+  game.order_lumber() catch _ {}
+  if rng.below(6) == 0 {
+    _ = game.drive(rng.below(5)) catch _ { none }
+  } else {
+    _ = game.take_turn(week.hasty_move(game, edit rng))
+  }
+}
+
+// When a drive is allowed, and what it costs
+
 test "a drive is free until the first turn, and then takes an hour and starts no house" {
   var game = Week(1)
   expect game.drive(3) is none and game.drive(4) is none and game.now == 0
   _ = game.take_turn(:wait)
   expect game.drive(0) is not none and game.drive(1) is not none and game.now == 3
   expect game.sites.map(site => site.stage is :started) == [false, false, false, false, true]
+}
+
+test "the crew may start anywhere for free, and a later drive takes an hour" {
+  var state = App(1)
+  expect read_board(state).count(" bonus, 0 of ") == 5
+  expect_on_board(edit state, ["The crew is at house 1: Aunt Bea's cottage.", "Driving is free"])
+  expect_after(edit state, "d4", [
+    "84 hours left Job 4/5: Judge Pell's manse",
+    "Wait for blue sky.",
+  ])
+  expect_after(edit state, "d5", ["84 hours left Job 5/5: Gil's hay barn", "Shingled 0/8"])
+  expect_after(edit state, "wd1", ["82 hours left Job 1/5: Aunt Bea's cottage Earned $0 9am"])
 }
 
 test "a drive is refused at night, at 6pm on Sunday and to the crew's own house" {
@@ -34,15 +72,18 @@ test "a drive is refused at night, at 6pm on Sunday and to the crew's own house"
   }
 }
 
-// Week 7's cottage has no rot. The crew does all of it but the last shingles, and waits until then.
-fn cottage_finished_at(take game: Week, turn: Int) -> Week {
-  for at in reverse 0..4 {
-    _ = game.take_turn(:work(:strip, at))
-    if at == 0 { game = after_waiting(game, turn - game.now) }
-    _ = game.take_turn(:work(:shingle, at))
-  }
-
-  game
+test "a number closes the board, and each refused drive is explained and costs nothing" {
+  (keys, number, answer) = each(
+    ("", 1, "The crew is already at that house."),
+    ("snsnsnsn\r", 1, "That house is settled"),
+    ("w".repeat(12), 2, "It's night, and too dark to drive."),
+    ("w".repeat(89), 2, "It's too late to drive. This is the week's last hour."),
+  )
+  var state = App(7)
+  _ = press(edit state, keys)
+  before = copy state.week
+  screen = press(edit state, "d{number}")
+  expect screen.contains(answer) and not screen.contains("job board") and state.week == before
 }
 
 test "after a bill, a drive is free even at night or at 6pm on Sunday, but not to that house" {
@@ -52,32 +93,7 @@ test "after a bill, a drive is free even at night or at 6pm on Sunday, but not t
   expect game.drive(3) is none and game.now == turn + 1
 }
 
-test "a job that's finished in Sunday's last hour ends the week, unless another is under way" {
-  expect cottage_finished_at(Week(7), clock.sunday_6pm).crew_at is none
-
-  var game = Week(7)
-  _ = game.drive(2)
-  _ = game.take_turn(:wait)
-  _ = game.drive(0)
-  game = cottage_finished_at(game, clock.sunday_6pm)
-  expect game.crew_at == some(2) and game.now == clock.sunday_night
-
-  // The crew may spend the night at a new house, which that starts.
-  _ = game.drive(4)
-  game = after_waiting(game, 1)
-  expect game.crew_at is none
-  expect game.settled().map(done => done.house) == [houses.all[0], houses.all[2], houses.all[4]]
-}
-
-// A hasty turn, or now and then a try at a drive, and any order that's called for.
-fn roam(edit game: Week, edit rng: random.Rng) {
-  game.order_lumber() catch _ {}
-  if rng.below(6) == 0 {
-    _ = game.drive(rng.below(5)) catch _ { none }
-  } else {
-    _ = game.take_turn(week.hasty_move(game, edit rng))
-  }
-}
+// The house that is left
 
 test "a roof that's left gets just the rain that it would with the crew waiting there" (
   seed: u32,
@@ -101,91 +117,107 @@ test "a roof that's left gets just the rain that it would with the crew waiting 
   }
 }
 
-test "a house that's marked too late stays marked, and is never finished" (
-  seed: u32,
-  start: calendar.Turn,
-) {
-  var game = after_waiting(Week(seed), start), rng = random.new(seed), marked = Set<Size>()
-  while game.crew_at is not none {
-    for at in 0..game.sites.size {
-      if game.is_too_late_for(at) { _ = marked.add(at) } else { expect not marked.has(at) }
-    }
-
-    roam(edit game, edit rng)
-  }
-
-  for at in marked { expect not game.sites[at].job.roof.is_finished() }
+test "a roof that's left open leaks, and is reported and warned of from the next house" {
+  var state = App(25)
+  warning = "1 section open (1 elsewhere). Rain chance tonight: 30%."
+  expect_after(edit state, "{"w".repeat(9)}sod2", [
+    "73 hours left Job 2/5: The Okafor bungalow Earned $0 6pm",
+    "4 units leaked in elsewhere, and 1 ceiling fell.",
+    warning,
+  ])
+  expect_on_board(edit state, [
+    warning,
+    "cottage -$480 so far $150 bonus, 0 of 4 shingled, 1 open, lumber by 7am",
+  ])
+  expect_after(edit state, "wd1", ["Job 2/5", "It's night, and too dark to drive."])
+  expect_after(edit state, "wd1", [
+    "Tuesday, 71 hours left Job 1/5",
+    "$0 8am",
+    "44 = 22 gutter + 22 inside",
+  ])
+  expect_after(edit state, "m", ["Dad fits new boards."])
 }
 
-// Whether a crew that goes straight there, and never wastes an hour, finishes that house.
-fn can_finish(take game: Week, house: Size) -> Bool {
-  _ = game.drive(house) catch _ { none }
-  while game.crew_at == some(house) {
-    game.order_lumber() catch _ {}
-    covering = copy game.sites[house].job.roof
-    var move = week.Move.wait
-    for at in 0..covering.sections.size {
-      for task in [Task.strip, Task.mend, Task.shingle] {
-        if covering.refusal(task, at, game.now) is none { move = :work(task, at) }
-      }
-    }
-
-    _ = game.take_turn(if clock.is_night(game.now) { :wait } else { move })
-  }
-
-  game.sites[house].job.roof.is_finished()
+test "the crew works elsewhere while lumber is on its way" {
+  var state = App(25)
+  expect_after(edit state, "sotd2", ["Job 2/5: The Okafor bungalow Earned $0 10am", "Lumber $0"])
+  expect_after(edit state, "o", ["you've uncovered no new rot", "Lumber $0"])
+  expect_on_board(edit state, ["0 of 4 shingled, 0 open, lumber by noon"])
+  expect_after(edit state, "sn", [])
+  expect_on_board(edit state, ["0 of 4 shingled, 0 open, lumber is here"])
+  expect_after(edit state, "d1m", ["Dad fits new boards.", "Lumber -$80", "77 hours left"])
+  expect_on_board(edit state, ["bungalow $200 so far $250 bonus, 1 of 6 shingled"])
 }
 
-// It's 2pm on Sunday, and that house has been left a few hours short of finished. The crew may have
-// neglected to order for some rot, and may have driven off, but no lumber is on its way.
-fn nearly_finished(seed: u32, house: Size) -> Week {
-  var game = Week(seed), rng = random.new(seed)
-  _ = game.drive(house) catch _ { none }
-  hours = 2 + rng.below(5)
-  while game.now < clock.sunday_7am and game.sites[house].job.roof.hours_of_work() > hours {
-    if rng.below(8) == 0 {
-      game.order_lumber() catch _ {}
-    }
+// Where the crew goes after a bill
 
-    _ = game.take_turn(week.hasty_move(game, edit rng))
-  }
-
-  _ = game.drive(if rng.below(2) == 0 { house } else { rng.below(5) }) catch _ { none }
-  after_waiting(game, clock.sunday_2pm - game.now)
+test "a crew that never drives goes from the cottage to the bungalow" {
+  var state = App(7)
+  expect_after(edit state, "{"sn".repeat(4)}\r", [
+    "76 hours left Job 2/5: The Okafor bungalow Earned $950",
+  ])
 }
 
-fn with_hidden_rot(game: Week, has_rot: Bool) -> Week {
-  week.with_secrets(
-    game,
-    List.filled(clock.weeks_end, has_rot),
-    List.filled(clock.weeks_end, false),
-    none,
-  )
+test "after a bill the crew goes back to a started house, and may drive on for free" {
+  var state = App(7)
+  expect_after(edit state, "d3wd1{"sn".repeat(4)}", ["Job 1/5", "Your pay $950"])
+  expect_after(edit state, "\r", ["74 hours left Job 3/5", "30 = 30 gutter + 0 inside"])
+  expect_after(edit state, "d1", ["74 hours left Job 3/5", "That house is settled"])
+  expect_after(edit state, "d3", ["74 hours left Job 3/5", "already at that house"])
+  expect_after(edit state, "d4", ["74 hours left Job 4/5: Judge Pell's manse"])
 }
 
-test "once the yard has closed, an unmarked house can be finished, unless it hides rot" {
-  set_time_limit(120s)
-  house = each(0..houses.all.size)
-  var finished = 0, lost_with_time_to_spare = 0
-  for seed in 0..100 {
-    var game = with_hidden_rot(nearly_finished(u32(seed), house), false)
-    while game.crew_at is not none {
-      is_marked = game.is_too_late_for(house)
-      expect is_marked == not can_finish(game, house)
-      expect is_marked == with_hidden_rot(game, true).is_too_late_for(house)
+// The end of the week
 
-      hours = game.sites[house].job.roof.hours_of_work()
-      if is_marked and hours < calendar.working_hours_left(game.now) {
-        lost_with_time_to_spare += 1
-      }
+test "a job that's finished in Sunday's last hour ends the week, unless another is under way" {
+  expect cottage_finished_at(Week(7), clock.sunday_6pm).crew_at is none
 
-      if not is_marked { finished += 1 }
-      game = after_waiting(game, 1)
-    }
-  }
+  var game = Week(7)
+  _ = game.drive(2)
+  _ = game.take_turn(:wait)
+  _ = game.drive(0)
+  game = cottage_finished_at(game, clock.sunday_6pm)
+  expect game.crew_at == some(2) and game.now == clock.sunday_night
 
-  expect finished > 0 and lost_with_time_to_spare > 0
+  // The crew may spend the night at a new house, which that starts.
+  _ = game.drive(4)
+  game = after_waiting(game, 1)
+  expect game.crew_at is none
+  expect game.settled().map(done => done.house) == [houses.all[0], houses.all[2], houses.all[4]]
 }
+
+test "after a job that's finished in the last hour, Sunday night still falls on an open roof" {
+  var state = App(25)
+  expect_after(edit state, "d2{"sn".repeat(5)}stwd1{"w".repeat(73)}sd2n", [
+    "0 hours left Job 2/5",
+    "Your pay $1,450",
+    "4 units leaked in elsewhere",
+  ])
+  expect_after(edit state, "\r", ["Job 1/5", "Night falls. Press w to end the week."])
+  expect_after(edit state, "w", ["Job 1/5", "Parlor -$400", "Your pay -$400"])
+  expect_after(edit state, "\r", [
+    "The week's pay $1,050",
+    "farmhouse $0 never started",
+    "manse $0 never started",
+    "barn $0 never started",
+  ])
+}
+
+test "there's no drive at 6pm on Sunday, and each started house has its bill after that night" {
+  var state = App(25)
+  expect_after(edit state, "d5wd3{"w".repeat(87)}", ["Sunday, 1 hour left Job 3/5", "$0 6pm"])
+  expect_after(edit state, "d1", ["Sunday, 1 hour left Job 3/5", "It's too late to drive."])
+  expect_after(edit state, "ww", ["Job 3/5", "Your pay $0", "410 = 410 gutter"])
+  expect_after(edit state, "\r", ["Job 5/5", "Your pay $0", "328 = 328 gutter"])
+  expect_after(edit state, "\r", [
+    "The week's pay $0",
+    "cottage $0 never started",
+    "bungalow $0 never started",
+    "manse $0 never started",
+  ])
+}
+
+// Pay, in any order of houses
 
 // A slow model of one house's books, which never asks for a bill.
 data Ledger { stage: Stage = :unstarted, water: List<Int>, left: Int, pay: Int = 0 }
@@ -287,4 +319,92 @@ test "in any order, each started house pays once, as books that are kept by hand
   }
 
   expect weeks.any(game => game.settled().count(done => not done.roof.is_finished()) > 2)
+}
+
+// The mark of a house that is too late
+
+test "a house that's marked too late stays marked, and is never finished" (
+  seed: u32,
+  start: calendar.Turn,
+) {
+  var game = after_waiting(Week(seed), start), rng = random.new(seed), marked = Set<Size>()
+  while game.crew_at is not none {
+    for at in 0..game.sites.size {
+      if game.is_too_late_for(at) { _ = marked.add(at) } else { expect not marked.has(at) }
+    }
+
+    roam(edit game, edit rng)
+  }
+
+  for at in marked { expect not game.sites[at].job.roof.is_finished() }
+}
+
+// Whether a crew that goes straight there, and never wastes an hour, finishes that house.
+fn can_finish(take game: Week, house: Size) -> Bool {
+  _ = game.drive(house) catch _ { none }
+  while game.crew_at == some(house) {
+    game.order_lumber() catch _ {}
+    covering = copy game.sites[house].job.roof
+    var move = week.Move.wait
+    for at in 0..covering.sections.size {
+      for task in [Task.strip, Task.mend, Task.shingle] {
+        if covering.refusal(task, at, game.now) is none { move = :work(task, at) }
+      }
+    }
+
+    _ = game.take_turn(if clock.is_night(game.now) { :wait } else { move })
+  }
+
+  game.sites[house].job.roof.is_finished()
+}
+
+// It's 2pm on Sunday, and that house has been left a few hours short of finished. The crew may have
+// neglected to order for some rot, and may have driven off, but no lumber is on its way.
+fn nearly_finished(seed: u32, house: Size) -> Week {
+  var game = Week(seed), rng = random.new(seed)
+  _ = game.drive(house) catch _ { none }
+  hours = 2 + rng.below(5)
+  while game.now < clock.sunday_7am and game.sites[house].job.roof.hours_of_work() > hours {
+    if rng.below(8) == 0 {
+      game.order_lumber() catch _ {}
+    }
+
+    _ = game.take_turn(week.hasty_move(game, edit rng))
+  }
+
+  _ = game.drive(if rng.below(2) == 0 { house } else { rng.below(5) }) catch _ { none }
+  after_waiting(game, clock.sunday_2pm - game.now)
+}
+
+fn with_hidden_rot(game: Week, has_rot: Bool) -> Week {
+  week.with_secrets(
+    game,
+    List.filled(clock.weeks_end, has_rot),
+    List.filled(clock.weeks_end, false),
+    none,
+  )
+}
+
+test "once the yard has closed, an unmarked house can be finished, unless it hides rot" {
+  set_time_limit(120s)
+  house = each(0..houses.all.size)
+  var finished = 0, lost_with_time_to_spare = 0
+  for seed in 0..100 {
+    var game = with_hidden_rot(nearly_finished(u32(seed), house), false)
+    while game.crew_at is not none {
+      is_marked = game.is_too_late_for(house)
+      expect is_marked == not can_finish(game, house)
+      expect is_marked == with_hidden_rot(game, true).is_too_late_for(house)
+
+      hours = game.sites[house].job.roof.hours_of_work()
+      if is_marked and hours < calendar.working_hours_left(game.now) {
+        lost_with_time_to_spare += 1
+      }
+
+      if not is_marked { finished += 1 }
+      game = after_waiting(game, 1)
+    }
+  }
+
+  expect finished > 0 and lost_with_time_to_spare > 0
 }

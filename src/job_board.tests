@@ -5,7 +5,7 @@ import ./crews { is_on_job, states_of_week }
 import ./player { escape, expect_after, left, one_line, press, up }
 
 // The job board's words, on one line.
-fn read_board(take state: App) -> Text { one_line(press(edit state, "d")) }
+pub fn read_board(take state: App) -> Text { one_line(press(edit state, "d")) }
 
 // A slow model of the figure, which counts each kind of task by itself.
 fn tasks_left(covering: Roof) -> Int {
@@ -101,20 +101,6 @@ test "the board has the forecast, and nothing happens behind it until d or Esc c
   expect press(edit state, each("d", escape)) == site and state == before
 }
 
-test "a number closes the board, and each refused drive is explained and costs nothing" {
-  (keys, number, answer) = each(
-    ("", 1, "The crew is already at that house."),
-    ("snsnsnsn\r", 1, "That house is settled"),
-    ("w".repeat(12), 2, "It's night, and too dark to drive."),
-    ("w".repeat(89), 2, "It's too late to drive. This is the week's last hour."),
-  )
-  var state = App(7)
-  _ = press(edit state, keys)
-  before = copy state.week
-  screen = press(edit state, "d{number}")
-  expect screen.contains(answer) and not screen.contains("job board") and state.week == before
-}
-
 test "there's no board over a bill or the books, and no drive without the board" {
   var state = App(7)
   _ = press(edit state, each("", "snsnsnsn", "{"w".repeat(91)}\r"))
@@ -123,100 +109,9 @@ test "there's no board over a bill or the books, and no drive without the board"
   expect state == before
 }
 
-fn expect_on_board(edit state: App, parts: [Str]) {
+pub fn expect_on_board(edit state: App, parts: [Str]) {
   expect_after(edit state, "d", parts)
   _ = press(edit state, "d")
-}
-
-test "the crew may start anywhere for free, and a later drive takes an hour" {
-  var state = App(1)
-  expect read_board(state).count(" bonus, 0 of ") == 5
-  expect_on_board(edit state, ["The crew is at house 1: Aunt Bea's cottage.", "Driving is free"])
-  expect_after(edit state, "d4", [
-    "84 hours left Job 4/5: Judge Pell's manse",
-    "Wait for blue sky.",
-  ])
-  expect_after(edit state, "d5", ["84 hours left Job 5/5: Gil's hay barn", "Shingled 0/8"])
-  expect_after(edit state, "wd1", ["82 hours left Job 1/5: Aunt Bea's cottage Earned $0 9am"])
-}
-
-test "a roof that's left open leaks, and is reported and warned of from the next house" {
-  var state = App(25)
-  warning = "1 section open (1 elsewhere). Rain chance tonight: 30%."
-  expect_after(edit state, "{"w".repeat(9)}sod2", [
-    "73 hours left Job 2/5: The Okafor bungalow Earned $0 6pm",
-    "4 units leaked in elsewhere, and 1 ceiling fell.",
-    warning,
-  ])
-  expect_on_board(edit state, [
-    warning,
-    "cottage -$480 so far $150 bonus, 0 of 4 shingled, 1 open, lumber by 7am",
-  ])
-  expect_after(edit state, "wd1", ["Job 2/5", "It's night, and too dark to drive."])
-  expect_after(edit state, "wd1", [
-    "Tuesday, 71 hours left Job 1/5",
-    "$0 8am",
-    "44 = 22 gutter + 22 inside",
-  ])
-  expect_after(edit state, "m", ["Dad fits new boards."])
-}
-
-test "the crew works elsewhere while lumber is on its way" {
-  var state = App(25)
-  expect_after(edit state, "sotd2", ["Job 2/5: The Okafor bungalow Earned $0 10am", "Lumber $0"])
-  expect_after(edit state, "o", ["you've uncovered no new rot", "Lumber $0"])
-  expect_on_board(edit state, ["0 of 4 shingled, 0 open, lumber by noon"])
-  expect_after(edit state, "sn", [])
-  expect_on_board(edit state, ["0 of 4 shingled, 0 open, lumber is here"])
-  expect_after(edit state, "d1m", ["Dad fits new boards.", "Lumber -$80", "77 hours left"])
-  expect_on_board(edit state, ["bungalow $200 so far $250 bonus, 1 of 6 shingled"])
-}
-
-test "after a bill the crew goes back to a started house, and may drive on for free" {
-  var state = App(7)
-  expect_after(edit state, "d3wd1{"sn".repeat(4)}", ["Job 1/5", "Your pay $950"])
-  expect_after(edit state, "\r", ["74 hours left Job 3/5", "30 = 30 gutter + 0 inside"])
-  expect_after(edit state, "d1", ["74 hours left Job 3/5", "That house is settled"])
-  expect_after(edit state, "d3", ["74 hours left Job 3/5", "already at that house"])
-  expect_after(edit state, "d4", ["74 hours left Job 4/5: Judge Pell's manse"])
-}
-
-test "after a job that's finished in the last hour, Sunday night still falls on an open roof" {
-  var state = App(25)
-  expect_after(edit state, "d2{"sn".repeat(5)}stwd1{"w".repeat(73)}sd2n", [
-    "0 hours left Job 2/5",
-    "Your pay $1,450",
-    "4 units leaked in elsewhere",
-  ])
-  expect_after(edit state, "\r", ["Job 1/5", "Night falls. Press w to end the week."])
-  expect_after(edit state, "w", ["Job 1/5", "Parlor -$400", "Your pay -$400"])
-  expect_after(edit state, "\r", [
-    "The week's pay $1,050",
-    "farmhouse $0 never started",
-    "manse $0 never started",
-    "barn $0 never started",
-  ])
-}
-
-test "there's no drive at 6pm on Sunday, and each started house has its bill after that night" {
-  var state = App(25)
-  expect_after(edit state, "d5wd3{"w".repeat(87)}", ["Sunday, 1 hour left Job 3/5", "$0 6pm"])
-  expect_after(edit state, "d1", ["Sunday, 1 hour left Job 3/5", "It's too late to drive."])
-  expect_after(edit state, "ww", ["Job 3/5", "Your pay $0", "410 = 410 gutter"])
-  expect_after(edit state, "\r", ["Job 5/5", "Your pay $0", "328 = 328 gutter"])
-  expect_after(edit state, "\r", [
-    "The week's pay $0",
-    "cottage $0 never started",
-    "bungalow $0 never started",
-    "manse $0 never started",
-  ])
-}
-
-test "a crew that never drives goes from the cottage to the bungalow" {
-  var state = App(7)
-  expect_after(edit state, "{"sn".repeat(4)}\r", [
-    "76 hours left Job 2/5: The Okafor bungalow Earned $950",
-  ])
 }
 
 // The two lines that the board has for that house.

@@ -26,7 +26,10 @@ test "a busy crew meets the same rain as an idle one" (seed: u32, crew: u32) {
   }
 }
 
-test "each house is settled once, in order, with all its rain counted" (seed: u32, crew: u32) {
+test "a crew that never drives settles its houses once each, in order, with all their rain counted" (
+  seed: u32,
+  crew: u32,
+) {
   var week = Week(seed), rng = random.new(crew), fallen = 0
   while week.job() is some(current) {
     area = current.roof.sections.size
