@@ -3,7 +3,7 @@ import random
 import ./app { App }
 import ./clock
 import ./houses
-import ./week { hasty_move }
+import ./week { Week, hasty_move }
 
 // The crew is at a house with no bill up, so the keys for work and for driving count.
 pub fn is_on_job(state: App) -> Bool {
@@ -79,4 +79,19 @@ pub fn idle_until(now: Int) -> App {
   state.take_turn(:work(:strip, 2))
   while state.week.now < now { state.take_turn(:wait) }
   App { ..state, selected: 2 }
+}
+
+pub fn after_waiting(take game: Week, turns: Int) -> Week {
+  for _ in 0..turns { _ = game.take_turn(:wait) }
+  game
+}
+
+// A hasty turn, or now and then a try at a drive, and any order that's called for.
+pub fn roam(edit game: Week, edit rng: random.Rng) {
+  game.order_lumber() catch _ {}
+  if rng.below(6) == 0 {
+    _ = game.drive(rng.below(5)) catch _ { none }
+  } else {
+    _ = game.take_turn(hasty_move(game, edit rng))
+  }
 }

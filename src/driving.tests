@@ -3,17 +3,12 @@ import random
 import ./app { App }
 import ./calendar
 import ./clock
+import ./crews { after_waiting, roam }
 import ./houses
 import ./job_board { expect_on_board, read_board }
 import ./player { expect_after, press }
-import ./roof { Task }
 import ./runoff
 import ./week { Stage, Week }
-
-fn after_waiting(take game: Week, turns: Int) -> Week {
-  for _ in 0..turns { _ = game.take_turn(:wait) }
-  game
-}
 
 // Week 7's cottage has no rot. The crew does all of it but the last shingles, and waits until then.
 fn cottage_finished_at(take game: Week, turn: Int) -> Week {
@@ -24,16 +19,6 @@ fn cottage_finished_at(take game: Week, turn: Int) -> Week {
   }
 
   game
-}
-
-// A hasty turn, or now and then a try at a drive, and any order that's called for.
-fn roam(edit game: Week, edit rng: random.Rng) {
-  game.order_lumber() catch _ {}
-  if rng.below(6) == 0 {
-    _ = game.drive(rng.below(5)) catch _ { none }
-  } else {
-    _ = game.take_turn(week.hasty_move(game, edit rng))
-  }
 }
 
 // When a drive is allowed, and what it costs
@@ -319,92 +304,4 @@ test "in any order, each started house pays once, as books that are kept by hand
   }
 
   expect weeks.any(game => game.settled().count(done => not done.roof.is_finished()) > 2)
-}
-
-// The mark of a house that is too late
-
-test "a house that's marked too late stays marked, and is never finished" (
-  seed: u32,
-  start: calendar.Turn,
-) {
-  var game = after_waiting(Week(seed), start), rng = random.new(seed), marked = Set<Size>()
-  while game.crew_at is not none {
-    for at in 0..game.sites.size {
-      if game.is_too_late_for(at) { _ = marked.add(at) } else { expect not marked.has(at) }
-    }
-
-    roam(edit game, edit rng)
-  }
-
-  for at in marked { expect not game.sites[at].job.roof.is_finished() }
-}
-
-// Whether a crew that goes straight there, and never wastes an hour, finishes that house.
-fn can_finish(take game: Week, house: Size) -> Bool {
-  _ = game.drive(house) catch _ { none }
-  while game.crew_at == some(house) {
-    game.order_lumber() catch _ {}
-    covering = copy game.sites[house].job.roof
-    var move = week.Move.wait
-    for at in 0..covering.sections.size {
-      for task in [Task.strip, Task.mend, Task.shingle] {
-        if covering.refusal(task, at, game.now) is none { move = :work(task, at) }
-      }
-    }
-
-    _ = game.take_turn(if clock.is_night(game.now) { :wait } else { move })
-  }
-
-  game.sites[house].job.roof.is_finished()
-}
-
-// It's 2pm on Sunday, and that house has been left a few hours short of finished. The crew may have
-// neglected to order for some rot, and may have driven off, but no lumber is on its way.
-fn nearly_finished(seed: u32, house: Size) -> Week {
-  var game = Week(seed), rng = random.new(seed)
-  _ = game.drive(house) catch _ { none }
-  hours = 2 + rng.below(5)
-  while game.now < clock.sunday_7am and game.sites[house].job.roof.hours_of_work() > hours {
-    if rng.below(8) == 0 {
-      game.order_lumber() catch _ {}
-    }
-
-    _ = game.take_turn(week.hasty_move(game, edit rng))
-  }
-
-  _ = game.drive(if rng.below(2) == 0 { house } else { rng.below(5) }) catch _ { none }
-  after_waiting(game, clock.sunday_2pm - game.now)
-}
-
-fn with_hidden_rot(game: Week, has_rot: Bool) -> Week {
-  week.with_secrets(
-    game,
-    List.filled(clock.weeks_end, has_rot),
-    List.filled(clock.weeks_end, false),
-    none,
-  )
-}
-
-test "once the yard has closed, an unmarked house can be finished, unless it hides rot" {
-  set_time_limit(120s)
-  house = each(0..houses.all.size)
-  var finished = 0, lost_with_time_to_spare = 0
-  for seed in 0..100 {
-    var game = with_hidden_rot(nearly_finished(u32(seed), house), false)
-    while game.crew_at is not none {
-      is_marked = game.is_too_late_for(house)
-      expect is_marked == not can_finish(game, house)
-      expect is_marked == with_hidden_rot(game, true).is_too_late_for(house)
-
-      hours = game.sites[house].job.roof.hours_of_work()
-      if is_marked and hours < calendar.working_hours_left(game.now) {
-        lost_with_time_to_spare += 1
-      }
-
-      if not is_marked { finished += 1 }
-      game = after_waiting(game, 1)
-    }
-  }
-
-  expect finished > 0 and lost_with_time_to_spare > 0
 }

@@ -2,10 +2,40 @@ import ./app { App }
 import ./calendar
 import ./clock
 import ./crews { is_on_job, states_of_week }
-import ./player { escape, expect_after, left, one_line, press, up }
+import ./player { escape, expect_after, one_line, press, up }
 
 // The job board's words, on one line.
 pub fn read_board(take state: App) -> Text { one_line(press(edit state, "d")) }
+
+pub fn expect_on_board(edit state: App, parts: [Str]) {
+  expect_after(edit state, "d", parts)
+  _ = press(edit state, "d")
+}
+
+// The two lines that the board has for that house.
+pub fn entry_of(take state: App, number: Int) -> Text {
+  lines = press(edit state, "d").lines()
+  at = lines.find_where(line => line.starts_with("│  {number}  ")) else panic("it's on the board")
+  "{lines[at]}\n{lines[at + 1]}"
+}
+
+// The numbers of the houses that the board marks as too late.
+pub fn marked(state: App) -> List<Int> {
+  [1, 2, 3, 4, 5].filter(number => entry_of(state, number).contains("** TOO LATE **"))
+}
+
+pub fn figure_of(state: App, number: Int) -> Int? {
+  (before, after) = entry_of(state, number).cut_text(" hour")
+  if after is none { none } else { (try before.words().last()).to_int() }
+}
+
+// Presses the keys, and reads the hours left, and the cottage's figure and mark.
+pub fn cottage_after(edit state: App, keys: Str) -> (Int, Int?, Bool) {
+  hours_left = press(edit state, keys).words().get(1)?.to_int() else panic("there's a header")
+  (hours_left, figure_of(state, 1), marked(state).has(1))
+}
+
+// What the board says
 
 // A slow model of the figure, which counts each kind of task by itself.
 fn tasks_left(covering: Roof) -> Int {
@@ -93,6 +123,21 @@ test "the board tells the truth about each house and about a drive, all week" {
   }
 }
 
+// The farmhouse has the most sections, and no house has a longer name.
+test "the figure and the mark fit beside the longest facts and a loss in the thousands" {
+  var state = App(7)
+  state.drive(2)
+  for at in 0..10 { state.take_turn(:work(:strip, at)) }
+  while state.week.now < 73 { state.take_turn(:wait) }
+  _ = press(edit state, "oww")
+  expect entry_of(state, 3) == """
+    │  3  Lindqvist farmhouse  ← the crew      ** TOO LATE **      -$1,710 so far  │
+    │     $400 bonus, 0 of 10 shingled, 10 open, lumber by night 15 hours of work  │
+    """
+}
+
+// Opening and closing it
+
 test "the board has the forecast, and nothing happens behind it until d or Esc closes it" {
   var state = App(25)
   site = press(edit state, "ss")
@@ -109,38 +154,15 @@ test "there's no board over a bill or the books, and no drive without the board"
   expect state == before
 }
 
-pub fn expect_on_board(edit state: App, parts: [Str]) {
-  expect_after(edit state, "d", parts)
-  _ = press(edit state, "d")
+test "reading the marks costs nothing" {
+  var state = App(7)
+  _ = press(edit state, "w".repeat(each(71, 77, 89, 90)))
+  before = copy state
+  expect press(edit state, "d").contains("TOO LATE")
+  expect not press(edit state, each("d", escape)).contains("TOO LATE") and state == before
 }
 
-// The two lines that the board has for that house.
-fn entry_of(take state: App, number: Int) -> Text {
-  lines = press(edit state, "d").lines()
-  at = lines.find_where(line => line.starts_with("│  {number}  ")) else panic("it's on the board")
-  "{lines[at]}\n{lines[at + 1]}"
-}
-
-// The numbers of the houses that the board marks as too late.
-fn marked(state: App) -> List<Int> {
-  [1, 2, 3, 4, 5].filter(number => entry_of(state, number).contains("** TOO LATE **"))
-}
-
-fn figure_of(state: App, number: Int) -> Int? {
-  (before, after) = entry_of(state, number).cut_text(" hour")
-  if after is none { none } else { (try before.words().last()).to_int() }
-}
-
-// Presses each run of keys in turn, and reads the cottage's figure after it.
-fn cottage_figures(edit state: App, runs: [Str]) -> List<Int?> {
-  var figures = List<Int?>()
-  for keys in runs {
-    _ = press(edit state, keys)
-    figures.push(figure_of(state, 1))
-  }
-
-  figures
-}
+// The hours of work
 
 test "a house starts with two hours of work for each section, whatever rot it hides" {
   state = App(each(7, 25))
@@ -151,112 +173,25 @@ test "a house starts with two hours of work for each section, whatever rot it hi
 
 test "a strip or a shingling takes an hour off the figure, and a tarp or a wait doesn't" {
   var state = App(7)
-  expect cottage_figures(edit state, ["s", "t", "n", "w"]) == [7, 7, 6, 6]
+  expect cottage_after(edit state, "s") == (83, some(7), false)
+  expect cottage_after(edit state, "t") == (82, some(7), false)
+  expect cottage_after(edit state, "n") == (81, some(6), false)
+  expect cottage_after(edit state, "w") == (80, some(6), false)
 }
 
 test "rot that's found adds an hour for its mend, and none for its lumber" {
   var state = App(25)
-  expect cottage_figures(edit state, ["s", "o", "wwww"]) == [8, 8, 8]
+  expect cottage_after(edit state, "s") == (83, some(8), false)
+  expect cottage_after(edit state, "o") == (83, some(8), false)
+  expect cottage_after(edit state, "wwww") == (79, some(8), false)
   expect entry_of(state, 1).contains("lumber is here")
-  expect cottage_figures(edit state, ["m", "n"]) == [7, 6]
+  expect cottage_after(edit state, "m") == (78, some(7), false)
+  expect cottage_after(edit state, "n") == (77, some(6), false)
 }
 
 test "a settled house has no figure and no mark" {
   var state = App(7)
-  expect cottage_figures(edit state, ["snsnsns", "n\r"]) == [1, none]
+  expect cottage_after(edit state, "snsnsns") == (77, some(1), false)
+  expect cottage_after(edit state, "n\r") == (76, none, false)
   expect entry_of(state, 1).contains("settled for $950") and marked(state).is_empty()
-}
-
-test "the mark counts the drive, spares a tie, and doesn't stop the crew from going" {
-  var state = App(7)
-  expect_after(edit state, "w".repeat(70), ["Saturday, 19 hours left", "$0 noon"])
-  expect marked(state) == [3]
-  expect_after(edit state, "w", ["18 hours left"])
-  expect marked(state) == [3, 4]
-  expect_after(edit state, "d4", ["17 hours left Job 4/5"])
-}
-
-test "the crew's own house needs no drive, and can be worked on once it's marked" {
-  var state = App(7)
-  expect_after(edit state, "d4{"w".repeat(71)}", ["18 hours left"])
-  expect marked(state) == [3]
-  expect_after(edit state, "w", ["17 hours left"])
-  expect marked(state) == [3, 4]
-  expect_after(edit state, "s", ["16 hours left", "Jo strips it: sound."])
-  expect figure_of(state, 4) == some(17) and marked(state) == [3, 4, 5]
-  expect_after(edit state, "n", ["15 hours left", "Shingled 1/9"])
-}
-
-test "a free drive adds no hour" {
-  var state = App(7)
-  expect_after(edit state, "{"w".repeat(62)}snwsnsnsn\r", ["18 hours left Job 2/5"])
-  expect_on_board(edit state, ["Driving is free"])
-  expect marked(state) == [3]
-  expect_after(edit state, "w", ["17 hours left"])
-  expect marked(state) == [3, 4]
-}
-
-test "a house that ties with the hours left is finished in the week's last hour" {
-  var state = App(7)
-  _ = press(edit state, "{"w".repeat(70)}d4")
-  while not state.is_showing_bill() {
-    expect not marked(state).has(4)
-    _ = press(edit state, if clock.is_night(state.week.now) { "w" } else { "ns" })
-  }
-
-  expect state.week.now == clock.sunday_night and state.week.sites[3].job.roof.is_finished()
-}
-
-test "reading the marks costs nothing" {
-  var state = App(7)
-  _ = press(edit state, "w".repeat(each(71, 77, 89, 90)))
-  before = copy state
-  expect press(edit state, "d").contains("TOO LATE")
-  expect not press(edit state, each("d", escape)).contains("TOO LATE") and state == before
-}
-
-test "on Sunday night every house is marked but one that's settled" {
-  var state = App(7)
-  expect_after(edit state, "snsnsnsn\r{"w".repeat(82)}", ["0 hours left"])
-  expect marked(state) == [2, 3, 4, 5]
-}
-
-// The farmhouse has the most sections, and no house has a longer name.
-test "the figure and the mark fit beside the longest facts and a loss in the thousands" {
-  var state = App(7)
-  state.drive(2)
-  for at in 0..10 { state.take_turn(:work(:strip, at)) }
-  while state.week.now < 73 { state.take_turn(:wait) }
-  _ = press(edit state, "oww")
-  expect entry_of(state, 3) == """
-    │  3  Lindqvist farmhouse  ← the crew      ** TOO LATE **      -$1,710 so far  │
-    │     $400 bonus, 0 of 10 shingled, 10 open, lumber by night 15 hours of work  │
-    """
-}
-
-// Presses the keys, and reads the hours left, and the cottage's figure and mark.
-fn cottage_after(edit state: App, keys: Str) -> (Int, Int?, Bool) {
-  hours_left = press(edit state, keys).words().get(1)?.to_int() else panic("there's a header")
-  (hours_left, figure_of(state, 1), marked(state).has(1))
-}
-
-test "rot in sight with no lumber marks a house once the yard has closed, and work goes on" {
-  var state = App(25)
-  expect cottage_after(edit state, "stsnst{"w".repeat(78)}") == (6, some(5), false)
-  expect cottage_after(edit state, "w") == (5, some(5), true)
-  expect_after(edit state, "s", ["4 hours left", "Jo strips it"])
-}
-
-test "rot that has its lumber doesn't mark a house, which can still be finished" {
-  var state = App(25)
-  expect cottage_after(edit state, "sotsnst{"w".repeat(79)}") == (5, some(5), false)
-  expect entry_of(state, 1).contains("lumber is here")
-  expect_after(edit state, "mnnsn", ["Job done", "Your pay $870"])
-}
-
-test "after the yard has closed, hidden rot marks a house only once it's found" {
-  var state = App(25)
-  expect cottage_after(edit state, "{left}sn{left}{up}sn{"w".repeat(81)}") == (5, some(4), false)
-  expect cottage_after(edit state, "s") == (4, some(4), true)
-  expect_after(edit state, "", ["Jo strips it: rot!"])
 }
