@@ -6,7 +6,7 @@ import ./clock
 import ./crews { after_waiting, roam }
 import ./houses
 import ./job_board { expect_on_board, read_board }
-import ./player { expect_after, press }
+import ./player { expect_after, hour_shown, press }
 import ./runoff
 import ./week { Stage, Week }
 
@@ -69,6 +69,17 @@ test "a number closes the board, and each refused drive is explained and costs n
   before = copy state.week
   screen = press(edit state, "d{number}")
   expect screen.contains(answer) and not screen.contains("job board") and state.week == before
+}
+
+test "a settled house, or the crew's own, is the reason that's given even at night" {
+  var state = App(7)
+  night = press(edit state, "snsnsnsn\rwwww")
+  expect hour_shown(night) == "night" and night.contains("Job 2/5: The Okafor bungalow")
+  before = copy state.week
+  expect_after(edit state, "d1", ["That house is settled"])
+  expect_after(edit state, "d2", ["The crew is already at that house."])
+  expect_after(edit state, "d3", ["It's night, and too dark to drive."])
+  expect state.week == before
 }
 
 test "after a bill, a drive is free even at night or at 6pm on Sunday, but not to that house" {

@@ -44,3 +44,30 @@ test "it says so if there's no terminal" {
   Terminal.attached = false
   expect main() == 1 and Log.lines.any(line => line.contains("can't use the terminal"))
 }
+
+test "a week opens on the rules" {
+  run_as_written()
+  Env.arguments = ["7"]
+  Stdin.after(1s, "q")
+  expect main() == 0
+  expect Stdout.out.contains("Gathering Clouds") and not Stdout.out.contains("Pantry")
+}
+
+test "the largest week starts, and the question before quitting names it" {
+  run_as_written()
+  Env.arguments = ["4294967295"]
+  Stdin.after(1s, "\rwq")
+  Stdin.after(2s, "y")
+  expect main() == 0 and Stdout.out.contains("week 4294967295?")
+}
+
+test "a week that isn't a number from 0 to 4294967295 is refused" {
+  (week, complaint) = each(
+    ("abc", "WEEK has to be an integer"),
+    ("-1", "WEEK must be from 0 to 4294967295"),
+    ("4294967296", "WEEK must be from 0 to 4294967295"),
+  )
+  Env.arguments = [week]
+  expect main() == 2 and Stdout.out.is_empty()
+  expect Log.lines.any(line => line.contains(complaint))
+}

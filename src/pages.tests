@@ -1,7 +1,7 @@
 import ./app
 import ./crews { states_of_week }
 import ./houses
-import ./player { one_line, press, screen_of }
+import ./player { expect_after, one_line, press, screen_of }
 import ./words
 
 test "each started house shows one bill, and the books list them all and their sum" {
@@ -27,6 +27,32 @@ test "each started house shows one bill, and the books list them all and their s
 
   expect books.contains(listing) and books.contains("The week's pay {words.money(sum)} ")
   expect not books.contains("…")
+}
+
+test "a week with all five roofs finished goes straight from its last bill to the books" {
+  var state = app.App(943), bill = ""
+  for (keys, pay) in [
+    ("snsnsnsn", "$950"),
+    ("\rsnsnwsnsnsnsowwwwmwn", "$1,220"),
+    ("\rsnsnsnsnsnswnsnsowsnsnmn", "$2,320"),
+    ("\rswnsnsnsnsnsnswnsnsn", "$2,700"),
+    ("\rsnsnsnswnsnsnsnsn", "$1,650"),
+  ] {
+    bill = one_line(press(edit state, keys))
+    expect bill.contains("Your pay {pay} ")
+  }
+
+  expect bill.contains("Sunday, 3 hours left") and bill.contains("Earned $8,840")
+  expect_after(edit state, "\r", [
+    "The books for week 943",
+    "cottage $950 4 of 4 shingled",
+    "bungalow $1,220 6 of 6 shingled",
+    "farmhouse $2,320 10 of 10 shingled",
+    "manse $2,700 9 of 9 shingled",
+    "barn $1,650 8 of 8 shingled",
+    "The week's pay $8,840",
+    "Grandpa nods, once.",
+  ])
 }
 
 test "after Sunday night the bills come in order of number, each with its own rain and pay" {
@@ -133,4 +159,14 @@ test "a ruined ceiling changes the closing line only for a pay of $1 to $2,999" 
   for pay in -100..7000 {
     expect (verdict(pay, true) != verdict(pay, false)) == (1 <= pay <= 2999)
   }
+}
+
+test "the best closing lines start at $5,800 and $6,500, with or without a ruined ceiling" {
+  (pay, line) = each(
+    (5799, "A good week."),
+    (5800, "The phone hasn't stopped ringing."),
+    (6499, "The phone hasn't stopped ringing."),
+    (6500, "Grandpa nods, once."),
+  )
+  expect verdict(pay, each(false, true)).starts_with(line)
 }

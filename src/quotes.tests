@@ -3,7 +3,7 @@ import ./app { App }
 import ./calendar
 import ./clock
 import ./crews { idle_until, states_of_each_week, states_of_neglect }
-import ./player { hint_after, hour_shown, press, screen_of }
+import ./player { down, hint_after, hour_shown, press, screen_of }
 
 // Presses o, and compares what happens with what the screen had offered. True if lumber was bought.
 pub fn try_quote(state: App) -> Bool {
@@ -46,6 +46,17 @@ test "on any house, at any hour, there's a true quote just when an order would b
   }
 
   expect hours.size == clock.turns_per_day
+}
+
+test "a refusal covers the quote until an arrow is pressed, even one that picks nothing new" {
+  var state = App(25)
+  quoted = press(edit state, "s")
+  expect quoted.contains("$80, by noon") and quoted.contains("83 hours left")
+  selected = state.selected
+
+  refused = press(edit state, "n")
+  expect refused.contains("Nails won't hold in rot") and not refused.contains("$80, by noon")
+  expect press(edit state, down) == quoted and state.selected == selected
 }
 
 test "at 6pm, lumber is quoted for the morning along with the report and the warning" {

@@ -61,6 +61,12 @@ test "the rules fit on the screen, and no work is done behind them" {
   expect press(edit state, "\r").contains("84 hours left")
 }
 
+test "Enter, Esc and ? each close the rules, and take no time" {
+  var state = App { ..App(7), is_showing_rules: true }
+  expect press(edit state, "").contains("Gathering Clouds")
+  expect press(edit state, each("\r", escape, "?")).contains("84 hours left") and state == App(7)
+}
+
 test "quitting asks first once the week is under way" {
   var state = App(2)
   expect press(edit state, "{left}sq").contains("Give up on week 2?")
@@ -135,6 +141,24 @@ test "the game pauses on a screen that's too small" (columns: u8, rows: u8) {
   var state = App(1)
   _ = press(edit state, "s", (Int(columns), Int(rows)))
   expect (state.week.now == 1) == (columns >= 80 and rows >= 24)
+}
+
+test "a game that has paused goes on in the middle of a larger terminal" {
+  var state = App(7), session = ui.Session.new((80, 24))
+  _ = render(edit session, edit state, "s")
+  session.resize((79, 24))
+  expect render(edit session, edit state, "").text().trim()
+    == "Make the terminal at least 80 by 24, or press q to quit."
+  _ = render(edit session, edit state, "n")
+
+  session.resize((120, 40))
+  screen = render(edit session, edit state, "").text()
+  expect screen.contains("83 hours left") and screen.contains("Shingled 0/4")
+  margin = " ".repeat(20)
+  expect screen.lines()[27] == margin + roofing_line
+  for row, line in screen.lines() {
+    expect line.is_blank() or (row <= 27 and line.starts_with(margin) and line.char_count() <= 100)
+  }
 }
 
 test "random keys play to the end of the week, and nothing on the way is cut off" {
