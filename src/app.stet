@@ -16,6 +16,15 @@ pub type Notice =
 
 pub type Direction = up | down | left | right
 
+// What the screen shows, under any question about quitting. A page with a house has its index.
+pub type Page =
+  | rules
+  | job_site(Size)
+  | job_board(Size)
+  | bill(Size)
+  | final_bill(Size)  // The week is over, so only other bills and the books can follow.
+  | books
+
 pub data App {
   week: Week,
   selected: Size = 0,
@@ -33,6 +42,14 @@ pub fn App.new(seed: u32) -> App {
   var app = App { week: Week(seed) }
   app.bring_up_section()
   app
+}
+
+pub fn App.page(self) -> Page {
+  if @is_showing_rules { return :rules }
+  here = @shown_house() else return :books
+  if @week.job() is none { return :final_bill(here) }
+  if @is_showing_bill() { return :bill(here) }
+  if @is_showing_board { :job_board(here) } else { :job_site(here) }
 }
 
 pub fn App.is_showing_bill(self) -> Bool { not @bills.is_empty() }

@@ -1,7 +1,7 @@
 // What the screen shows, and what each key does.
 import extra/term_ui as ui
 import extra/tui { Run, Style }
-import ./app { App }
+import ./app { App, Page }
 import ./calendar
 import ./houses
 import ./job_board
@@ -22,84 +22,87 @@ pub fn random_seed() -> u32 { u32(Random.below(100_000)) }
 
 // This runs again after every key or timer, so the state changes only inside a handler.
 pub fn show(edit state: App) {
+  page = state.page()
   ui.with_size((columns, rows) => {
     if columns < board_width or rows < min_board_height {
       ui.text("Make the terminal at least {board_width} by {min_board_height}, or press q to quit.")
-      return quit_key(edit state)
+      return quit_key(edit state, page)
     }
 
     ui.row(height: :fixed(min(rows, max_board_height)), () => {
       ui.spacer()
-      ui.column(width: :fixed(board_width), () => board(edit state))
+      ui.column(width: :fixed(board_width), () => {
+        show_page(edit state, page)
+        quit_key(edit state, page)
+        key_line(page, state.is_confirming_quit)
+      })
+
       ui.spacer()
     })
   })
 
-  if state.is_confirming_quit { quit_dialog(edit state) }
+  if state.is_confirming_quit { quit_dialog(edit state, page) }
 }
 
-fn board(edit state: App) {
-  if state.is_showing_rules {
-    pages.rules()
-    if ui.is_pressed(:enter, help: "up the ladder")
-        or ui.is_pressed(:escape)
-        or ui.is_pressed(:char('?')) {
-      state.is_showing_rules = false
+fn show_page(edit state: App, page: Page) {
+  match page {
+    :rules => {
+      pages.rules()
+      rules_keys(edit state)
     }
-  } else if state.shown_house() is some(here) {
-    header(state, here)
-    ui.canvas(height: :fixed(3), (edit frame) => sky.draw_forecast(edit frame, state.week))
-    if state.is_showing_board { job_board.show(state.week, here) } else { job_site(state, here) }
-
-    if state.is_showing_board {
-      driving_keys(edit state)
-    } else if not state.is_showing_bill() {
+    :job_site(here) => {
+      job_site(state, here)
       roofing_keys(edit state)
-    } else if ui.is_pressed(:enter, help: "pack up the truck") {
-      state.close_bill()
     }
-  } else {
-    pages.takings(state.week)
-    if ui.is_pressed(:char('p'), help: "play a new week") { state = App(random_seed()) }
-    if ui.is_pressed(:char('r'), help: "replay this one") { state = App(state.week.seed) }
+    :job_board(here) => {
+      header(state, here)
+      job_board.show(state.week, here)
+      driving_keys(edit state)
+    }
+    :bill(here) | :final_bill(here) => {
+      bill(state, here)
+      if ui.is_pressed(:enter, help: "pack up the truck") { state.close_bill() }
+    }
+    :books => {
+      pages.takings(state.week)
+      if ui.is_pressed(:char('p'), help: "play a new week") { state = App(random_seed()) }
+      if ui.is_pressed(:char('r'), help: "replay this one") { state = App(state.week.seed) }
+    }
   }
-
-  quit_key(edit state)
-  key_line(state)
 }
 
 // `key_help` would list each arrow and number by itself, and there's no room for that.
-fn key_line(state: App) {
-  is_paused = state.is_showing_rules or state.is_showing_bill() or state.is_confirming_quit
+fn key_line(page: Page, is_confirming_quit: Bool) {
   ui.row(gap: 2, () => {
-    if state.week.job() is not none and not is_paused {
-      (keys, help) = if state.is_showing_board {
-        ("1-5 ", "drive there")
-      } else {
-        ("←↑↓→ ", "pick")
-      }
-
-      ui.styled_text([Run { text: keys }, Run { text: help, style: ui.theme().muted }])
+    match page {
+      _ if is_confirming_quit => {}
+      :job_site(_) => key_group("←↑↓→", "pick")
+      :job_board(_) => key_group("1-{houses.all.size}", "drive there")
+      :rules | :bill(_) | :final_bill(_) | :books => {}
     }
 
     ui.key_help()
   })
 }
 
+fn key_group(keys: Str, help: Str) {
+  ui.styled_text([Run { text: "{keys} " }, Run { text: help, style: ui.theme().muted }])
+}
+
 // A week isn't saved, and q is next to w, so this asks from its first turn until its books are up.
-fn quit_key(edit state: App) {
+fn quit_key(edit state: App, page: Page) {
   if not ui.is_pressed(:char('q'), help: "quit") { return }
-  if state.week.now > 0 and state.shown_house() is not none {
+  if state.week.now > 0 and page is not :books {
     state.is_confirming_quit = true
   } else {
     ui.quit()
   }
 }
 
-fn quit_dialog(edit state: App) {
+fn quit_dialog(edit state: App, page: Page) {
   ui.dialog("quit", "Give up on week {state.week.seed}?", () => {
     if ui.is_pressed(:char('y'), help: "quit") { ui.quit() }
-    staying = if state.week.job() is none { "go back" } else { "keep roofing" }
+    staying = if page is :final_bill(_) { "go back" } else { "keep roofing" }
     if ui.is_pressed(:char('n'), help: staying) or ui.is_pressed(:escape) {
       state.is_confirming_quit = false
     }
@@ -110,13 +113,22 @@ fn quit_dialog(edit state: App) {
 
 fn job_site(state: App, here: Size) {
   current = state.week.sites[here].job
+  house_page(state, here, state.selected, () => {
+    panels.section(state.week, current, state.selected)
+    panels.running_total(current)
+  })
+}
+
+fn bill(state: App, here: Size) {
+  house_page(state, here, none, () => panels.bill(state.week.sites[here].job))
+}
+
+// The picture of a house, with panels beside it and the narration below.
+fn house_page(state: App, here: Size, selected: Size?, side_panels: fn()) {
+  header(state, here)
   ui.row(() => {
-    picture(state, here)
-    ui.column(width: :fixed(26), () => {
-      if state.is_showing_bill() { return panels.bill(current) }
-      panels.section(state.week, current, state.selected)
-      panels.running_total(current)
-    })
+    picture(state, here, selected)
+    ui.column(width: :fixed(26), side_panels)
   })
 
   ui.column(height: :fixed(3), () => {
@@ -124,6 +136,7 @@ fn job_site(state: App, here: Size) {
   })
 }
 
+// The bar across the top, and the forecast under it.
 fn header(state: App, here: Size) {
   week = state.week
   day = if calendar.Turn.of(week.now) is some(turn) {
@@ -141,9 +154,11 @@ fn header(state: App, here: Size) {
     )
     ui.label("Earned {words.money(state.earnings_shown())}")
   })
+
+  ui.canvas(height: :fixed(3), (edit frame) => sky.draw_forecast(edit frame, week))
 }
 
-fn picture(state: App, here: Size) {
+fn picture(state: App, here: Size, selected: Size?) {
   current = state.week.sites[here].job
 
   // The timer's only job is to make the view run again.
@@ -151,7 +166,7 @@ fn picture(state: App, here: Size) {
   shown = Scene {
     job: current,
     now: state.week.now,
-    selected: if state.is_showing_bill() { none } else { state.selected },
+    selected,
     flow: state.runoff_at(here) else runoff.pour(current.roof, 0),
     sky: Sky(state.week, state.report?.rain else 0, ui.elapsed().ms() / frame_time.ms()),
     news: if state.report is some(report) {
@@ -162,6 +177,14 @@ fn picture(state: App, here: Size) {
   }
 
   ui.canvas((edit frame) => shown.draw(edit frame))
+}
+
+fn rules_keys(edit state: App) {
+  if ui.is_pressed(:enter, help: "up the ladder")
+      or ui.is_pressed(:escape)
+      or ui.is_pressed(:char('?')) {
+    state.is_showing_rules = false
+  }
 }
 
 fn roofing_keys(edit state: App) {
@@ -180,8 +203,8 @@ fn roofing_keys(edit state: App) {
 }
 
 fn driving_keys(edit state: App) {
-  for at, digit in "12345".char_list() {
-    if ui.is_pressed(:char(digit)) { state.drive(at) }
+  for at in 0..houses.all.size {
+    if ui.is_pressed(:char(Char('1' + u8(at)))) { state.drive(at) }
   }
 
   if ui.is_pressed(:char('d'), help: "close the board") or ui.is_pressed(:escape) {

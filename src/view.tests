@@ -122,6 +122,11 @@ test "q asks on every screen from the first turn to the books, and declining cha
   }
 }
 
+test "on a bill with more of the week to come, n offers to keep roofing" {
+  var state = App(7)
+  expect press(edit state, "snsnsnsnq").lines()[23] == "y quit  n keep roofing"
+}
+
 test "q asks on the bill of a job that ends the week before Sunday night" {
   var state = App(7)
   expect press(edit state, "snsnsns{"w".repeat(82)}n").contains("Job done")
