@@ -33,7 +33,7 @@ pub data App {
   notice: Notice? = none,
   // The houses whose bills are still to be closed. The first is on the screen.
   bills: List<Size> = [],
-  is_showing_board: Bool = false,
+  is_showing_job_board: Bool = false,
   is_showing_rules: Bool = false,
   is_confirming_quit: Bool = false,
 }
@@ -49,7 +49,7 @@ pub fn App.page(self) -> Page {
   here = @shown_house() else return :books
   if @week.job() is none { return :final_bill(here) }
   if @is_showing_bill() { return :bill(here) }
-  if @is_showing_board { :job_board(here) } else { :job_site(here) }
+  if @is_showing_job_board { :job_board(here) } else { :job_site(here) }
 }
 
 pub fn App.is_showing_bill(self) -> Bool { not @bills.is_empty() }
@@ -145,7 +145,7 @@ pub fn App.drive(edit self, to: Size) {
     else => false
   }
 
-  @is_showing_board = false
+  @is_showing_job_board = false
   @report = @week.drive(to) catch reason {
     @notice = :not_driven(reason)
     return
@@ -161,18 +161,18 @@ pub fn App.close_bill(edit self) {
 }
 
 fn App.bring_up_section(edit self) {
-  if @week.job() is some(current) { @selected = next_section(current.roof, @week.now) }
+  if @week.job() is some(job) { @selected = next_section(job.roof, @week.now) }
 }
 
 // The lowest section that can be shingled, or else mended, or else stripped.
-fn next_section(unfinished: Roof, now: Time) -> Size {
+fn next_section(roof: Roof, now: Time) -> Size {
   for task in [Task.shingle, Task.mend, Task.strip] {
-    for at in reverse 0..unfinished.sections.size {
-      if unfinished.refusal(task, at, now) is none { return at }
+    for at in reverse 0..roof.sections.size {
+      if roof.refusal(task, at, now) is none { return at }
     }
   }
 
-  unfinished.sections.find_last_where(section => section.surface is not :shingled)
+  roof.sections.find_last_where(section => section.surface is not :shingled)
     else panic("a finished job has been settled")
 }
 
@@ -180,10 +180,10 @@ fn next_section(unfinished: Roof, now: Time) -> Size {
 pub fn App.move_selection(edit self, direction: Direction) {
   claim @week == old @week
 
-  current = @week.job() else return
-  from = current.roof.sections[@selected].place
+  job = @week.job() else return
+  from = job.roof.sections[@selected].place
   var nearest: Int? = none
-  for at, section in current.roof.sections {
+  for at, section in job.roof.sections {
     (down, right) = (section.place.row - from.row, section.place.column - from.column)
     is_that_way = match direction {
       :up => down == -1

@@ -1,7 +1,7 @@
-// The pages that fill the screen: the rules, and the week's takings.
+// The pages that fill the screen: the rules, and the books.
 import extra/term_ui as ui
 import ./houses { Dollars }
-import ./job
+import ./job { board_cost, ceiling_limit, delivery_fee, delivery_hours, section_pay }
 import ./palette
 import ./panels { amount_row }
 import ./week { Week }
@@ -22,7 +22,7 @@ pub fn rules() {
       key_row("o order", "Buys lumber for all the rot in sight. The call takes no")
       key_row(
         "",
-        "time, and the truck takes {job.delivery_hours} hours: ${job.delivery_fee}, plus ${job.board_cost} a section.",
+        "time, and the truck takes {delivery_hours} hours: ${delivery_fee}, plus ${board_cost} a section.",
       )
       key_row("", "A late order, even at night, comes by morning.")
       key_row("", "The yard takes its last order at {words.last_order_time()}.")
@@ -34,8 +34,8 @@ pub fn rules() {
     ui.text("""
       You work, and then the sky rolls its dice. A forecast of 40% •• is a 40%
       chance of 2 units of rain on every section. It runs down the arrows to
-      the gutter, unless it meets an opening. {job.ceiling_limit} units ruin the ceiling below.
-      A job pays ${job.section_pay} a section and a bonus, less lumber and ruined ceilings.
+      the gutter, unless it meets an opening. {ceiling_limit} units ruin the ceiling below.
+      A job pays ${section_pay} a section and a bonus, less lumber and ruined ceilings.
       Strip ahead while it's fair, or you'll spend the week waiting for wood.
       """)
   })
@@ -48,7 +48,8 @@ fn key_row(key: Str, meaning: Str) {
   })
 }
 
-// The best crew in balance.tests makes about $5,900, and four flawless houses about $6,800.
+// The best crew in balance.tests averages about $5,900. All five houses, with no lumber bought and
+// no ceiling ruined, would pay $9,400.
 table verdict(earnings: Dollars, has_ruined_ceiling: Bool) -> Str {
   ..=0        | _     => "Mom has left the help-wanted page by your plate."
   1..=2999    | true  => "The plasterer sends a fruit basket, with his thanks."
@@ -59,29 +60,29 @@ table verdict(earnings: Dollars, has_ruined_ceiling: Bool) -> Str {
   _           | _     => "Grandpa nods, once. They're painting your name on the truck."
 }
 
-pub fn takings(game: Week) {
-  ui.panel("The books for week {game.seed}", height: :fill, gap: 1, padding: (7, 1), () => {
-    for site in game.sites {
+pub fn books(week: Week) {
+  ui.panel("The books for week {week.seed}", height: :fill, gap: 1, padding: (7, 1), () => {
+    for site in week.sites {
       ui.column(() => {
-        done = site.job
+        job = site.job
         if site.stage is :unstarted {
-          amount_row(done.house.name, 0)
+          amount_row(job.house.name, 0)
           return ui.label("  never started", style: palette.faint)
         }
 
-        amount_row(done.house.name, done.bill().total(), palette.strong)
-        shingled = "{done.roof.count(:shingled)} of {done.roof.sections.size} shingled"
-        ruined = done.ruined_ceilings().size.with_noun("ceiling", "ceilings")
+        amount_row(job.house.name, job.bill().total(), palette.strong)
+        shingled = "{job.roof.count(:shingled)} of {job.roof.sections.size} shingled"
+        ruined = job.ruined_ceilings().size.with_noun("ceiling", "ceilings")
         ui.label("  {shingled}, {ruined} ruined", style: palette.faint)
       })
     }
 
     ui.column(() => {
       ui.separator()
-      panels.total_row("The week's pay", game.earnings())
+      panels.total_row("The week's pay", week.earnings())
     })
 
-    has_ruined_ceiling = game.settled().any(done => not done.ruined_ceilings().is_empty())
-    ui.label(verdict(game.earnings(), has_ruined_ceiling))
+    has_ruined_ceiling = week.settled().any(job => not job.ruined_ceilings().is_empty())
+    ui.label(verdict(week.earnings(), has_ruined_ceiling))
   })
 }

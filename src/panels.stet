@@ -9,19 +9,19 @@ import ./runoff { Runoff }
 import ./week { Week }
 import ./words
 
-pub fn section(game: Week, current: Job, at: Size) {
-  selected = current.roof.sections[at]
-  ceiling = current.ceilings[selected.place.column]
-  odds = game.odds(game.now)
-  flow = runoff.pour(current.roof, odds.rain)
+pub fn section(week: Week, job: Job, at: Size) {
+  selected = job.roof.sections[at]
+  ceiling = job.ceilings[selected.place.column]
+  odds = week.odds(week.now)
+  flow = runoff.pour(job.roof, odds.rain)
   threat = flow.reached[at]
-  in_room = room_intake(current.roof.sections, flow, at)
-  can_mend = current.roof.refusal(:mend, at, game.now) is none
+  in_room = room_intake(job.roof.sections, flow, at)
+  can_mend = job.roof.refusal(:mend, at, week.now) is none
   ui.panel("Over the {ceiling.room.name.lower_ascii()}", height: :fill, padding: (1, 0), () => {
-    (surface, boards) = words.condition(selected, game.now)
+    (surface, boards) = words.condition(selected, week.now)
     ui.label(surface, style: palette.strong)
     ui.label(boards)
-    match current.roof.refusal(:shingle, at, game.now) {
+    match job.roof.refusal(:shingle, at, week.now) {
       none => ui.label("Ready to shingle", style: palette.good)
       some(:unfinished_below) => ui.label("Finish below it first", style: palette.caution)
       some(:still_rotten) if selected.surface is :tarped and can_mend =>
@@ -74,32 +74,32 @@ pub fn total_row(title: Str, amount: Dollars) {
   amount_row(title, amount, if amount > 0 { palette.good } else { palette.danger })
 }
 
-pub fn running_total(current: Job) {
-  so_far = current.bill()
+pub fn running_total(job: Job) {
+  so_far = job.bill()
   ui.panel("This job", padding: (1, 0), () => {
-    shingling_row(current)
+    shingling_row(job)
     amount_row("Lumber", -so_far.lumber)
     amount_row("Ceilings", -so_far.ceilings)
     amount_row("So far", so_far.total(), palette.strong)
-    amount_row("Bonus if done", current.house.bonus, palette.faint)
+    amount_row("Bonus if done", job.house.bonus, palette.faint)
   })
 }
 
-fn shingling_row(current: Job) {
-  progress = "{current.roof.count(:shingled)}/{current.roof.sections.size}"
-  amount_row("Shingled {progress}", current.bill().shingling)
+fn shingling_row(job: Job) {
+  progress = "{job.roof.count(:shingled)}/{job.roof.sections.size}"
+  amount_row("Shingled {progress}", job.bill().shingling)
 }
 
-pub fn bill(done: Job) {
-  final = done.bill()
-  title = if done.roof.is_finished() { "Job done" } else { "Out of time" }
+pub fn bill(job: Job) {
+  final = job.bill()
+  title = if job.roof.is_finished() { "Job done" } else { "Out of time" }
   ui.panel(title, height: :fill, padding: (1, 1), border_style: palette.caution, () => {
-    shingling_row(done)
+    shingling_row(job)
     amount_row("Bonus", final.bonus)
     amount_row("Lumber", -final.lumber)
     ui.label("")
 
-    ruined = done.ruined_ceilings()
+    ruined = job.ruined_ceilings()
     ui.label(if ruined.is_empty() { "No ceilings ruined" } else { "Ceilings ruined:" })
     for ceiling in ruined {
       amount_row(" {ceiling.room.name}", -ceiling.room.ceiling_cost, palette.danger)

@@ -110,7 +110,7 @@ fn expect_safe_quit_on_each_page(state: App) {
   expect_safe_quit(state, (80, 24))
   expect_safe_quit(state, (60, 12))
   if not is_on_job(state) { return }
-  expect_safe_quit(App { ..state, is_showing_board: true }, (80, 24))
+  expect_safe_quit(App { ..state, is_showing_job_board: true }, (80, 24))
   expect_safe_quit(App { ..state, is_showing_rules: true }, (80, 24))
 }
 

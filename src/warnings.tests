@@ -82,7 +82,7 @@ test "each warning is true and is up just when it's due, on the board too, whate
     for seen in states_of_week(u32(seed), drives: true) {
       expect_true_warnings(seen)
       if not is_on_job(seen) { continue }
-      expect_true_warnings(App { ..seen, is_showing_board: true })
+      expect_true_warnings(App { ..seen, is_showing_job_board: true })
       if clock.is_5pm(seen.week.now) or clock.is_6pm(seen.week.now) {
         expect_true_warnings_after_any_keys(seen)
       }
@@ -106,7 +106,7 @@ test "with every roof stripped, the reports and the warning still fit, on any ho
     if state.notice is not none { state.take_turn(:wait) }
     screens.push(screen_of(state))
     if is_on_job(state) {
-      screens.push(screen_of(App { ..state, is_showing_board: true }))
+      screens.push(screen_of(App { ..state, is_showing_job_board: true }))
     }
   }
 

@@ -318,7 +318,7 @@ pub spec fn Week.is_out_of_reach(self, at: Int) -> Bool {
       > calendar.working_hours_left(@now)
 }
 
-// Whether the board marks that house. It's only advice for the player, so no rule asks it.
+// Whether the job board marks that house. It's only advice for the player, so no rule asks it.
 pub fn Week.is_too_late_for(self, at: Size) -> Bool {
   require at < @sites.size
 

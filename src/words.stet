@@ -3,7 +3,7 @@ import extra/tui { Run }
 import ./app { App, Notice }
 import ./calendar { Time, Turn }
 import ./houses { Dollars }
-import ./job { Job, ceiling_limit }
+import ./job { Job, delivery_time, is_yard_open, last_order, rot_chance }
 import ./palette
 import ./roof { Refusal, Section }
 import ./runoff { Runoff }
@@ -14,7 +14,7 @@ pub fn money(amount: Dollars) -> Text {
 }
 
 pub fn last_order_time() -> Text {
-  "{calendar.hour_name(job.last_order)} on {calendar.day_name(job.last_order)}"
+  "{calendar.hour_name(last_order)} on {calendar.day_name(last_order)}"
 }
 
 table refusal_text(reason: Refusal) -> Str {
@@ -46,11 +46,11 @@ fn night_hint(now: Time) -> Str {
 
 fn notice_line(notice: Notice, now: Time) -> Run {
   text: Text = match notice {
-    :refused(:lumber_not_ordered) if not job.is_yard_open(now) =>
+    :refused(:lumber_not_ordered) if not is_yard_open(now) =>
       "There's no lumber for it, and it's too late to order any."
     :refused(reason) => refusal_text(reason)
     :too_dark => "It's too dark to work. {night_hint(now)}"
-    :ordered => "The yard will have it here by {calendar.hour_name(job.delivery_time(now))}."
+    :ordered => "The yard will have it here by {calendar.hour_name(delivery_time(now))}."
     :not_ordered(:no_rot_in_sight) => "Lumber is cut to fit, and you've uncovered no new rot."
     :not_ordered(:too_late) => "The yard has closed. It takes no orders after {last_order_time()}."
     :not_driven(reason) => drive_refusal_text(reason)
@@ -59,11 +59,11 @@ fn notice_line(notice: Notice, now: Time) -> Run {
   Run { text, style: if notice is :ordered { palette.good } else { palette.caution } }
 }
 
-fn deed(move: Move, current: Job) -> Str {
+fn deed(move: Move, job: Job) -> Str {
   match move {
     :wait => "The crew waits."
     // This line stays up through an order, so rot with lumber coming has to count as rot.
-    :work(:strip, at) => if current.roof.sections[at].visible_boards() == some(:sound) {
+    :work(:strip, at) => if job.roof.sections[at].visible_boards() == some(:sound) {
       "Jo strips it: sound."
     } else {
       "Jo strips it: rot!"
@@ -75,13 +75,11 @@ fn deed(move: Move, current: Job) -> Str {
 }
 
 // The rooms whose ceilings gave way in this turn.
-fn newly_ruined(flow: Runoff, current: Job) -> List<Text> {
-  var before = copy current.ceilings, names = List<Text>()
-  for at, amount in flow.leaked {
-    before[current.roof.sections[at].place.column].water -= amount
-  }
+fn newly_ruined(flow: Runoff, job: Job) -> List<Text> {
+  var before = copy job.ceilings, names = List<Text>()
+  for at, amount in flow.leaked { before[job.roof.sections[at].place.column].water -= amount }
 
-  for column, ceiling in current.ceilings {
+  for column, ceiling in job.ceilings {
     if ceiling.is_ruined() and not before[column].is_ruined() {
       names.push(ceiling.room.name.lower_ascii())
     }
@@ -90,12 +88,12 @@ fn newly_ruined(flow: Runoff, current: Job) -> List<Text> {
   names
 }
 
-fn report_line(report: Report, game: Week, here: Size) -> Run {
-  current = game.sites[here].job
+fn report_line(report: Report, week: Week, here: Size) -> Run {
+  job = week.sites[here].job
   opening = if calendar.is_night(report.turn) {
     "The night passes."
   } else if report.move is some(move) {
-    deed(move, current)
+    deed(move, job)
   } else {
     "Dad drives you over."
   }
@@ -105,11 +103,11 @@ fn report_line(report: Report, game: Week, here: Size) -> Run {
   flow = report.runoffs[here] else return dry_inside
   leaked = flow.leaked.sum()
   if leaked == 0 {
-    if leaks_elsewhere(report, game, here) is not none { return dry_inside }
+    if leaks_elsewhere(report, week, here) is not none { return dry_inside }
     return Run { text: "{opening} It rains, and the gutters take it all.", style: palette.good }
   }
 
-  damage: Text = match newly_ruined(flow, current) {
+  damage: Text = match newly_ruined(flow, job) {
     [] => ""
     [name] => " Down comes the {name} ceiling."
     names => " Down come {names.size} ceilings."
@@ -122,9 +120,9 @@ fn report_line(report: Report, game: Week, here: Size) -> Run {
 }
 
 // What that turn did to the houses that aren't on the screen, or none if nothing leaked there.
-pub fn leaks_elsewhere(report: Report, game: Week, here: Size) -> Text? {
+pub fn leaks_elsewhere(report: Report, week: Week, here: Size) -> Text? {
   var leaked = 0, fallen = 0
-  for at, site in game.sites {
+  for at, site in week.sites {
     if at != here and report.runoffs[at] is some(flow) {
       leaked += flow.leaked.sum()
       fallen += newly_ruined(flow, site.job).size
@@ -138,15 +136,15 @@ pub fn leaks_elsewhere(report: Report, game: Week, here: Size) -> Text? {
 
 // There's always one at 6pm. A roof elsewhere takes an hour's drive before its hour's work, so one
 // that's open is warned of at 5pm too.
-pub fn night_warning(game: Week, here: Size) -> Run? {
-  tonight = calendar.next_morning(game.now) - 1
+pub fn night_warning(week: Week, here: Size) -> Run? {
+  tonight = calendar.next_morning(week.now) - 1
 
   // A house that's settled by now is finished, so it has nothing open.
-  total = game.sites.sum(site => site.job.roof.count(:open))
-  elsewhere = total - game.sites[here].job.roof.count(:open)
+  total = week.sites.sum(site => site.job.roof.count(:open))
+  elsewhere = total - week.sites[here].job.roof.count(:open)
   open = total.with_noun("section", "sections")
-  chance = game.odds(tonight).chance
-  text = match calendar.hours_between(game.now, tonight) {
+  chance = week.odds(tonight).chance
+  text = match calendar.hours_between(week.now, tonight) {
     1 if elsewhere == 0 =>
       "Last hour of light, with {open} open. Chance of rain tonight: {chance}%."
     1 => "Last hour of light: {open} open ({elsewhere} elsewhere). Rain chance tonight: {chance}%."
@@ -171,10 +169,10 @@ fn quote_line(cost: Dollars, due: Turn) -> Run {
 }
 
 // The lines below the picture, where there's room for three.
-pub fn narration(state: App, here: Size) -> List<Run> {
-  site = state.week.sites[here]
-  headline = state.report.map(report => report_line(report, state.week, here))
-  advice = if state.is_showing_bill() { List<Run>() } else { advice_lines(state, here) }
+pub fn narration(app: App, here: Size) -> List<Run> {
+  site = app.week.sites[here]
+  headline = app.report.map(report => report_line(report, app.week, here))
+  advice = if app.is_showing_bill() { List<Run>() } else { advice_lines(app, here) }
   if site.stage is :unstarted {
     var lines = site.job.house.story.lines().map(line => Run { text: line }) + advice
     if headline is some(line) { lines.insert(0, line) }
@@ -185,20 +183,20 @@ pub fn narration(state: App, here: Size) -> List<Run> {
 }
 
 // The warning or the night's hint, and then an answer or a quote.
-fn advice_lines(state: App, here: Size) -> List<Run> {
-  game = state.week
+fn advice_lines(app: App, here: Size) -> List<Run> {
+  week = app.week
   var lines = List<Run>()
-  if night_warning(game, here) is some(warning) { lines.push(warning) }
+  if night_warning(week, here) is some(warning) { lines.push(warning) }
 
   // The answer to work at night has the hint in it already.
-  if calendar.is_night(game.now) and state.notice != some(:too_dark) {
-    lines.push(Run { text: "Night falls. {night_hint(game.now)}" })
+  if calendar.is_night(week.now) and app.notice != some(:too_dark) {
+    lines.push(Run { text: "Night falls. {night_hint(week.now)}" })
   }
 
-  if state.notice is some(notice) {
-    lines.push(notice_line(notice, game.now))
-  } else if game.sites[here].job.lumber_quote() is some(cost) and job.is_yard_open(game.now) {
-    lines.push(quote_line(cost, job.delivery_time(game.now)))
+  if app.notice is some(notice) {
+    lines.push(notice_line(notice, week.now))
+  } else if week.sites[here].job.lumber_quote() is some(cost) and is_yard_open(week.now) {
+    lines.push(quote_line(cost, delivery_time(week.now)))
   }
 
   lines
@@ -218,7 +216,7 @@ pub fn condition(section: Section, now: Time) -> (Text, Text) {
   }
 
   boards: Text = match section.visible_boards() {
-    none => "{job.rot_chance(section.sags)}% chance of rot"
+    none => "{rot_chance(section.sags)}% chance of rot"
     some(:sound) => "Sound boards"
     some(:rotten) => "Rot: needs lumber"
     some(:ordered(due)) => "Rot: {lumber_status(due, now)}"
