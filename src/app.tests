@@ -38,9 +38,9 @@ test "following the sections that come up leads to every house, where arrows rea
   // Week 7 has so little rot that there's time for the barn.
   (seed, reached) = each((2, 4), (7, houses.all.size))
   var app = App(u32(seed)), visited = Set<Text>()
-  while app.week.job() is some(current) {
-    visited.add(current.house.name)
-    expect count_reachable(app) == current.roof.sections.size
+  while app.week.job() is some(job) {
+    visited.add(job.house.name)
+    expect count_reachable(app) == job.roof.sections.size
 
     before = app.week.now
     for task in [Task.shingle, Task.mend, Task.strip, Task.tarp] {
@@ -68,18 +68,18 @@ test "after any move or drive, the section that comes up is the one that the not
     is_driving = drives and rng.below(4) == 0 and app.week.drive_refusal(to) is none
     if move is :work(_, at) { app.selected = at }
     if is_driving { app.drive(to) } else { app.take_turn(move) }
-    current = app.week.job() else break
+    job = app.week.job() else break
     if not is_driving and move is :work(:strip | :mend, at) {
       expect app.selected == at
       continue
     }
 
-    sections = current.roof.sections
+    sections = job.roof.sections
     expect sections[app.selected].surface is not :shingled
     for task in [Task.shingle, Task.mend, Task.strip] {
       ready = List
         .filled_by(sections.size, at => at)
-        .filter(at => current.roof.refusal(task, at, app.week.now) is none)
+        .filter(at => job.roof.refusal(task, at, app.week.now) is none)
       if ready.is_empty() { continue }
       expect ready.has(app.selected)
       expect ready.all(at => sections[at].place.row <= sections[app.selected].place.row)

@@ -1,7 +1,7 @@
 // Simple crews play many weeks, to check that the game rewards the choices that it's about. They
 // see only what a player sees.
 import ./clock
-import ./job { Job }
+import ./job { Job, ceiling_limit }
 import ./roof { Roof, Task }
 import ./runoff
 import ./week { Move, Week }
@@ -9,23 +9,23 @@ import ./week { Move, Week }
 data Crew { reads_forecast: Bool, strips_ahead: Bool }
 
 // Roughly what the rain would cost before the next chance to work, if the roof were left like this.
-fn risk(game: Week, current: Job, proposed: Roof) -> Int {
-  last = if clock.is_night(game.now + 1) { game.now + 1 } else { game.now }
+fn risk(week: Week, job: Job, proposed: Roof) -> Int {
+  last = if clock.is_night(week.now + 1) { week.now + 1 } else { week.now }
   var cost = 0
-  for turn in game.now..=last {
-    odds = game.odds(turn)
-    cost += odds.chance * damage(current, proposed, odds.rain) / 100
+  for turn in week.now..=last {
+    odds = week.odds(turn)
+    cost += odds.chance * damage(job, proposed, odds.rain) / 100
   }
 
   cost
 }
 
-fn damage(current: Job, proposed: Roof, rain: Int) -> Int {
+fn damage(job: Job, proposed: Roof, rain: Int) -> Int {
   var cost = 0
   for at, amount in runoff.pour(proposed, rain).leaked {
-    ceiling = current.ceilings[proposed.sections[at].place.column]
+    ceiling = job.ceilings[proposed.sections[at].place.column]
     if ceiling.is_ruined() { continue }
-    is_last_straw = ceiling.water + amount >= job.ceiling_limit
+    is_last_straw = ceiling.water + amount >= ceiling_limit
     cost += ceiling.room.ceiling_cost * (if is_last_straw { 12 } else { amount }) / 12
   }
 
@@ -42,18 +42,18 @@ fn worth(crew: Crew, task: Task, section: roof.Section) -> Int {
   }
 }
 
-fn choose(crew: Crew, game: Week, current: Job) -> Move {
-  if clock.is_night(game.now) { return :wait }
+fn choose(crew: Crew, week: Week, job: Job) -> Move {
+  if clock.is_night(week.now) { return :wait }
   caution = if crew.reads_forecast { 1 } else { 0 }
-  var best = Move.wait, best_score = -caution * risk(game, current, current.roof)
-  for at, section in current.roof.sections {
+  var best = Move.wait, best_score = -caution * risk(week, job, job.roof)
+  for at, section in job.roof.sections {
     for task in Task.all {
-      is_ahead = current.roof.sections[at + 1..].any(lower => lower.surface is not :shingled)
+      is_ahead = job.roof.sections[at + 1..].any(lower => lower.surface is not :shingled)
       if is_ahead and not crew.strips_ahead { continue }
 
-      var proposed = copy current.roof
-      proposed.work(task, at, game.now) catch _ { continue }
-      score = worth(crew, task, section) - caution * risk(game, current, proposed)
+      var proposed = copy job.roof
+      proposed.work(task, at, week.now) catch _ { continue }
+      score = worth(crew, task, section) - caution * risk(week, job, proposed)
       if score > best_score { (best, best_score) = (:work(task, at), score) }
     }
   }
@@ -67,17 +67,17 @@ data Record { mean_earnings: Int, full_weeks: Int, ruined: Int }
 fn play_100_weeks(crew: Crew) -> Record {
   var earnings = 0, full_weeks = 0, ruined = 0
   for seed in 0..100 {
-    var game = Week(u32(seed))
-    while game.job() is some(current) {
-      _ = game.take_turn(choose(crew, game, current))
-      if game.job() is not none {
-        game.order_lumber() catch _ {}
+    var week = Week(u32(seed))
+    while week.job() is some(job) {
+      _ = week.take_turn(choose(crew, week, job))
+      if week.job() is not none {
+        week.order_lumber() catch _ {}
       }
     }
 
-    earnings += game.earnings()
-    ruined += game.settled().sum(done => done.ruined_ceilings().size)
-    if game.settled().count(done => done.roof.is_finished()) >= 4 { full_weeks += 1 }
+    earnings += week.earnings()
+    ruined += week.settled().sum(job => job.ruined_ceilings().size)
+    if week.settled().count(job => job.roof.is_finished()) >= 4 { full_weeks += 1 }
   }
 
   Record { mean_earnings: earnings / 100, full_weeks, ruined }

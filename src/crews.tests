@@ -58,8 +58,8 @@ pub fn states_of_neglect(job_index: Size) -> List<App> {
   }
 
   var states: List<App> = [state]
-  while state.week.job() is some(current) {
-    worn = current.roof.sections.find_where(section => section.surface is :worn)
+  while state.week.job() is some(job) {
+    worn = job.roof.sections.find_where(section => section.surface is :worn)
     state.take_turn(
       if worn is some(at) and not clock.is_night(state.week.now) {
         :work(:strip, at)
@@ -81,17 +81,17 @@ pub fn idle_until(now: Int) -> App {
   App { ..state, selected: 2 }
 }
 
-pub fn after_waiting(take game: Week, turns: Int) -> Week {
-  for _ in 0..turns { _ = game.take_turn(:wait) }
-  game
+pub fn after_waiting(take week: Week, turns: Int) -> Week {
+  for _ in 0..turns { _ = week.take_turn(:wait) }
+  week
 }
 
 // A hasty turn, or now and then a try at a drive, and any order that's called for.
-pub fn roam(edit game: Week, edit rng: random.Rng) {
-  game.order_lumber() catch _ {}
+pub fn roam(edit week: Week, edit rng: random.Rng) {
+  week.order_lumber() catch _ {}
   if rng.below(6) == 0 {
-    _ = game.drive(rng.below(5)) catch _ { none }
+    _ = week.drive(rng.below(5)) catch _ { none }
   } else {
-    _ = game.take_turn(hasty_move(game, edit rng))
+    _ = week.take_turn(hasty_move(week, edit rng))
   }
 }

@@ -5,36 +5,39 @@ import ./calendar
 import ./clock
 import ./crews { after_waiting, roam }
 import ./houses
-import ./job_board { expect_on_board, read_board }
+import ./job_board { expect_on_job_board, read_job_board }
 import ./player { expect_after, hour_shown, press }
 import ./runoff
-import ./week { Stage, Week }
+import ./week { Stage, Week, hasty_move }
 
 // Week 7's cottage has no rot. The crew does all of it but the last shingles, and waits until then.
-fn cottage_finished_at(take game: Week, turn: Int) -> Week {
+fn cottage_finished_at(take week: Week, turn: Int) -> Week {
   for at in reverse 0..4 {
-    _ = game.take_turn(:work(:strip, at))
-    if at == 0 { game = after_waiting(game, turn - game.now) }
-    _ = game.take_turn(:work(:shingle, at))
+    _ = week.take_turn(:work(:strip, at))
+    if at == 0 { week = after_waiting(week, turn - week.now) }
+    _ = week.take_turn(:work(:shingle, at))
   }
 
-  game
+  week
 }
 
 // When a drive is allowed, and what it costs
 
 test "a drive is free until the first turn, and then takes an hour and starts no house" {
-  var game = Week(1)
-  expect game.drive(3) is none and game.drive(4) is none and game.now == 0
-  _ = game.take_turn(:wait)
-  expect game.drive(0) is not none and game.drive(1) is not none and game.now == 3
-  expect game.sites.map(site => site.stage is :started) == [false, false, false, false, true]
+  var week = Week(1)
+  expect week.drive(3) is none and week.drive(4) is none and week.now == 0
+  _ = week.take_turn(:wait)
+  expect week.drive(0) is not none and week.drive(1) is not none and week.now == 3
+  expect week.sites.map(site => site.stage is :started) == [false, false, false, false, true]
 }
 
 test "the crew may start anywhere for free, and a later drive takes an hour" {
   var state = App(1)
-  expect read_board(state).count(" bonus, 0 of ") == 5
-  expect_on_board(edit state, ["The crew is at house 1: Aunt Bea's cottage.", "Driving is free"])
+  expect read_job_board(state).count(" bonus, 0 of ") == 5
+  expect_on_job_board(edit state, [
+    "The crew is at house 1: Aunt Bea's cottage.",
+    "Driving is free",
+  ])
   expect_after(edit state, "d4", [
     "84 hours left Job 4/5: Judge Pell's manse",
     "Wait for blue sky.",
@@ -84,9 +87,9 @@ test "a settled house, or the crew's own, is the reason that's given even at nig
 
 test "after a bill, a drive is free even at night or at 6pm on Sunday, but not to that house" {
   turn = each(11, 88)
-  var game = cottage_finished_at(Week(7), turn)
-  expect game.crew_at == some(1) and game.drive(0) fails :already_settled
-  expect game.drive(3) is none and game.now == turn + 1
+  var week = cottage_finished_at(Week(7), turn)
+  expect week.crew_at == some(1) and week.drive(0) fails :already_settled
+  expect week.drive(3) is none and week.now == turn + 1
 }
 
 // The house that is left
@@ -121,7 +124,7 @@ test "a roof that's left open leaks, and is reported and warned of from the next
     "4 units leaked in elsewhere, and 1 ceiling fell.",
     warning,
   ])
-  expect_on_board(edit state, [
+  expect_on_job_board(edit state, [
     warning,
     "cottage -$480 so far $150 bonus, 0 of 4 shingled, 1 open, lumber by 7am",
   ])
@@ -138,11 +141,11 @@ test "the crew works elsewhere while lumber is on its way" {
   var state = App(25)
   expect_after(edit state, "sotd2", ["Job 2/5: The Okafor bungalow Earned $0 10am", "Lumber $0"])
   expect_after(edit state, "o", ["you've uncovered no new rot", "Lumber $0"])
-  expect_on_board(edit state, ["0 of 4 shingled, 0 open, lumber by noon"])
+  expect_on_job_board(edit state, ["0 of 4 shingled, 0 open, lumber by noon"])
   expect_after(edit state, "sn", [])
-  expect_on_board(edit state, ["0 of 4 shingled, 0 open, lumber is here"])
+  expect_on_job_board(edit state, ["0 of 4 shingled, 0 open, lumber is here"])
   expect_after(edit state, "d1m", ["Dad fits new boards.", "Lumber -$80", "77 hours left"])
-  expect_on_board(edit state, ["bungalow $200 so far $250 bonus, 1 of 6 shingled"])
+  expect_on_job_board(edit state, ["bungalow $200 so far $250 bonus, 1 of 6 shingled"])
 }
 
 // Where the crew goes after a bill
@@ -168,18 +171,18 @@ test "after a bill the crew goes back to a started house, and may drive on for f
 test "a job that's finished in Sunday's last hour ends the week, unless another is under way" {
   expect cottage_finished_at(Week(7), clock.sunday_6pm).crew_at is none
 
-  var game = Week(7)
-  _ = game.drive(2)
-  _ = game.take_turn(:wait)
-  _ = game.drive(0)
-  game = cottage_finished_at(game, clock.sunday_6pm)
-  expect game.crew_at == some(2) and game.now == clock.sunday_night
+  var week = Week(7)
+  _ = week.drive(2)
+  _ = week.take_turn(:wait)
+  _ = week.drive(0)
+  week = cottage_finished_at(week, clock.sunday_6pm)
+  expect week.crew_at == some(2) and week.now == clock.sunday_night
 
   // The crew may spend the night at a new house, which that starts.
-  _ = game.drive(4)
-  game = after_waiting(game, 1)
-  expect game.crew_at is none
-  expect game.settled().map(done => done.house) == [houses.all[0], houses.all[2], houses.all[4]]
+  _ = week.drive(4)
+  week = after_waiting(week, 1)
+  expect week.crew_at is none
+  expect week.settled().map(job => job.house) == [houses.all[0], houses.all[2], houses.all[4]]
 }
 
 test "after a job that's finished in the last hour, Sunday night still falls on an open roof" {
@@ -228,26 +231,26 @@ fn Ledger.settle(edit self, house: houses.House) {
 
 // The rain comes from a crew that never leaves the cottage, and the rot from the week's start.
 fn roam_keeping_books(seed: u32) -> Week {
-  var game = Week(seed), idle = Week(seed), rng = random.new(seed)
+  var week = Week(seed), idle = Week(seed), rng = random.new(seed)
   var crew: Size? = 0, is_free = true
   var books = houses.all.map(house => {
     Ledger { water: List.filled(house.rooms.size, 0), left: house.layout().size }
   })
 
   while crew is some(here) {
-    expect game.crew_at == crew and game.now == idle.now
-    rot = game.sites[here].job.roof.sections.count(each => each.visible_boards() == some(:rotten))
-    if rot > 0 and game.now <= clock.sunday_1pm and rng.below(2) == 0 {
-      game.order_lumber()
+    expect week.crew_at == crew and week.now == idle.now
+    rot = week.sites[here].job.roof.sections.count(each => each.visible_boards() == some(:rotten))
+    if rot > 0 and week.now <= clock.sunday_1pm and rng.below(2) == 0 {
+      week.order_lumber()
       books[here].pay -= 60 + 20 * rot
     }
 
     if rng.below(if is_free { 2 } else { 6 }) == 0 {
-      (before, to) = (copy game, Size(rng.below(5)))
-      is_hour_fit = is_free or (not clock.is_night(game.now) and game.now != clock.sunday_6pm)
+      (before, to) = (copy week, Size(rng.below(5)))
+      is_hour_fit = is_free or (not clock.is_night(week.now) and week.now != clock.sunday_6pm)
       is_allowed = is_hour_fit and to != here and books[to].stage is not :settled
-      _ = game.drive(to) catch _ {
-        expect not is_allowed and game == before
+      _ = week.drive(to) catch _ {
+        expect not is_allowed and week == before
         continue
       }
 
@@ -255,8 +258,8 @@ fn roam_keeping_books(seed: u32) -> Week {
       crew = to
       if is_free { continue }
     } else {
-      move = week.hasty_move(game, edit rng)
-      _ = game.take_turn(move)
+      move = hasty_move(week, edit rng)
+      _ = week.take_turn(move)
       books[here].stage = :started
       if move is :work(:shingle, _) {
         books[here].pay += 200
@@ -266,13 +269,13 @@ fn roam_keeping_books(seed: u32) -> Week {
       if move is :work(:strip, at) {
         var fresh = copy idle.sites[here].job
         fresh.work(:strip, at, 0)
-        expect game.sites[here].job.roof.sections[at] == fresh.roof.sections[at]
+        expect week.sites[here].job.roof.sections[at] == fresh.roof.sections[at]
       }
     }
 
     rain = idle.take_turn(:wait).rain
     is_free = false
-    for index, site in game.sites {
+    for index, site in week.sites {
       if books[index].stage is not :started { continue }
       for at, amount in runoff.follow_drops(site.job.roof, rain).leaked {
         books[index].water[site.job.roof.sections[at].place.column] += amount
@@ -291,17 +294,17 @@ fn roam_keeping_books(seed: u32) -> Week {
       }
     }
 
-    for index, site in game.sites {
+    for index, site in week.sites {
       expect site.stage == books[index].stage
       expect site.job.ceilings.map(ceiling => ceiling.water) == books[index].water
       if site.stage is :settled { expect site.job.bill().total() == books[index].pay }
     }
 
-    expect game.earnings() == books.filter(book => book.stage is :settled).sum(book => book.pay)
+    expect week.earnings() == books.filter(book => book.stage is :settled).sum(book => book.pay)
   }
 
-  expect game.crew_at is none and books.all(book => book.stage is not :started)
-  game
+  expect week.crew_at is none and books.all(book => book.stage is not :started)
+  week
 }
 
 test "in any order, each started house pays once, as books that are kept by hand say" {
@@ -310,9 +313,9 @@ test "in any order, each started house pays once, as books that are kept by hand
 
   // Between them, these weeks finish each house, skip each, and end with several unfinished.
   for at in 0..houses.all.size {
-    expect weeks.any(game => game.sites[at].job.roof.is_finished())
-    expect weeks.any(game => game.sites[at].stage is :unstarted)
+    expect weeks.any(week => week.sites[at].job.roof.is_finished())
+    expect weeks.any(week => week.sites[at].stage is :unstarted)
   }
 
-  expect weeks.any(game => game.settled().count(done => not done.roof.is_finished()) > 2)
+  expect weeks.any(week => week.settled().count(job => not job.roof.is_finished()) > 2)
 }

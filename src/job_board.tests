@@ -5,9 +5,9 @@ import ./crews { is_on_job, states_of_week }
 import ./player { escape, expect_after, one_line, press, up }
 
 // The job board's words, on one line.
-pub fn read_board(take state: App) -> Text { one_line(press(edit state, "d")) }
+pub fn read_job_board(take state: App) -> Text { one_line(press(edit state, "d")) }
 
-pub fn expect_on_board(edit state: App, parts: [Str]) {
+pub fn expect_on_job_board(edit state: App, parts: [Str]) {
   expect_after(edit state, "d", parts)
   _ = press(edit state, "d")
 }
@@ -38,52 +38,51 @@ pub fn cottage_after(edit state: App, keys: Str) -> (Int, Int?, Bool) {
 // What the board says
 
 // A slow model of the figure, which counts each kind of task by itself.
-fn tasks_left(covering: Roof) -> Int {
-  strips = covering.sections.count(section => section.surface is :worn)
-  mends =
-    covering.sections.count(section => section.visible_boards() is some(:rotten | :ordered(_)))
-  shinglings = covering.sections.count(section => section.surface is not :shingled)
+fn tasks_left(roof: Roof) -> Int {
+  strips = roof.sections.count(section => section.surface is :worn)
+  mends = roof.sections.count(section => section.visible_boards() is some(:rotten | :ordered(_)))
+  shinglings = roof.sections.count(section => section.surface is not :shingled)
   strips + mends + shinglings
 }
 
 // A slow model of the mark, which spends the week's working hours one at a time.
-fn is_past_saving(game: Week, at: Size) -> Bool {
-  if game.sites[at].stage is :settled { return false }
-  has_rot = game.sites[at].job.roof.sections.any(each => each.visible_boards() == some(:rotten))
-  if has_rot and game.now > clock.sunday_1pm { return true }
+fn is_past_saving(week: Week, at: Size) -> Bool {
+  if week.sites[at].stage is :settled { return false }
+  has_rot = week.sites[at].job.roof.sections.any(each => each.visible_boards() == some(:rotten))
+  if has_rot and week.now > clock.sunday_1pm { return true }
 
-  var needed = tasks_left(game.sites[at].job.roof)
-  if game.crew_at != some(at) and not game.is_drive_free { needed += 1 }
-  for turn in game.now..clock.weeks_end {
+  var needed = tasks_left(week.sites[at].job.roof)
+  if week.crew_at != some(at) and not week.is_drive_free { needed += 1 }
+  for turn in week.now..clock.weeks_end {
     if not clock.is_night(turn) { needed -= 1 }
   }
 
   needed > 0
 }
 
-fn expected_entry(game: Week, at: Size) -> Text {
-  if game.sites[at].stage is :settled { return expected_facts(game, at) }
-  hours = tasks_left(game.sites[at].job.roof)
-  "{expected_facts(game, at)} {hours} {if hours == 1 { "hour" } else { "hours" }} of work"
+fn expected_entry(week: Week, at: Size) -> Text {
+  if week.sites[at].stage is :settled { return expected_facts(week, at) }
+  hours = tasks_left(week.sites[at].job.roof)
+  "{expected_facts(week, at)} {hours} {if hours == 1 { "hour" } else { "hours" }} of work"
 }
 
-fn expected_facts(game: Week, at: Size) -> Text {
-  current = game.sites[at].job
-  sections = current.roof.sections
-  pay = words.money(current.bill().total())
-  crew = if game.crew_at == some(at) { " ← the crew" } else { "" }
-  mark = if is_past_saving(game, at) { " ** TOO LATE **" } else { "" }
-  books = if game.sites[at].stage is :settled { "settled for {pay}" } else { "{pay} so far" }
+fn expected_facts(week: Week, at: Size) -> Text {
+  job = week.sites[at].job
+  sections = job.roof.sections
+  pay = words.money(job.bill().total())
+  crew = if week.crew_at == some(at) { " ← the crew" } else { "" }
+  mark = if is_past_saving(week, at) { " ** TOO LATE **" } else { "" }
+  books = if week.sites[at].stage is :settled { "settled for {pay}" } else { "{pay} so far" }
   shingled = sections.count(section => section.surface is :shingled)
   open = sections.count(section => section.surface is :open)
-  text = "{at + 1} {current.house.name}{crew}{mark} {books} ${current.house.bonus} bonus, "
+  text = "{at + 1} {job.house.name}{crew}{mark} {books} ${job.house.bonus} bonus, "
     + "{shingled} of {sections.size} shingled, {open} open"
 
   // The first turn at which anything there could be mended.
-  for turn in game.now..clock.weeks_end {
+  for turn in week.now..clock.weeks_end {
     for section in 0..sections.size {
-      if current.roof.refusal(:mend, section, turn) is not none { continue }
-      if turn == game.now { return "{text}, lumber is here" }
+      if job.roof.refusal(:mend, section, turn) is not none { continue }
+      if turn == week.now { return "{text}, lumber is here" }
       return "{text}, lumber by {calendar.hour_name(turn)}"
     }
   }
@@ -97,7 +96,7 @@ test "the board tells the truth about each house and about a drive, all week" {
   for state in [1, 2, 3, 4].flat_map(seed => states_of_week(u32(seed), drives: true)) {
     if not is_on_job(state) { continue }
     here = state.week.crew_at else panic("the crew is on a job")
-    board = read_board(state)
+    board = read_job_board(state)
     entries = List.filled_by(5, at => expected_entry(state.week, at)).join(" ")
     expect board.contains("{entries} ╰") and not board.contains("…")
     expect board.contains(
@@ -168,7 +167,7 @@ test "a house starts with two hours of work for each section, whatever rot it hi
   state = App(each(7, 25))
   expect [1, 2, 3, 4, 5].map(number => figure_of(state, number)) == [8, 12, 20, 18, 16]
   expect marked(state).is_empty()
-  expect read_board(state).contains("The job board (hours leave out hidden rot)")
+  expect read_job_board(state).contains("The job board (hours leave out hidden rot)")
 }
 
 test "a strip or a shingling takes an hour off the figure, and a tarp or a wait doesn't" {

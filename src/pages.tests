@@ -13,15 +13,15 @@ test "each started house shows one bill, and the books list them all and their s
   for index, house in houses.all {
     bills = states.filter(state => state.is_showing_bill() and state.shown_house() == some(index))
     expect bills.size == if last.week.sites[index].stage is :unstarted { 0 } else { 1 }
-    done = bills.first()?.shown_job() else {
+    job = bills.first()?.shown_job() else {
       listing.add("{house.name} $0 never started ")
       continue
     }
 
-    sum += done.bill().total()
-    shingled = done.roof.sections.count(section => section.surface is :shingled)
-    ruined = done.ceilings.count(ceiling => ceiling.water >= 6).with_noun("ceiling", "ceilings")
-    listing.add("{house.name} {words.money(done.bill().total())} ")
+    sum += job.bill().total()
+    shingled = job.roof.sections.count(section => section.surface is :shingled)
+    ruined = job.ceilings.count(ceiling => ceiling.water >= 6).with_noun("ceiling", "ceilings")
+    listing.add("{house.name} {words.money(job.bill().total())} ")
     listing.add("{shingled} of {house.layout().size} shingled, {ruined} ruined ")
   }
 
@@ -135,7 +135,7 @@ test "the closing line goes by the week's pay, and the plasterer's by a ruined c
       if not stopped.is_showing_bill() { continue }
       state = books_after_stopping(stopped)
       pay = state.week.earnings()
-      damage = state.week.settled().map(done => done.ceilings.any(ceiling => ceiling.water >= 6))
+      damage = state.week.settled().map(job => job.ceilings.any(ceiling => ceiling.water >= 6))
       books = screen_of(state)
       for (line, is_due) in [
         ("help-wanted page", pay <= 0),

@@ -44,10 +44,10 @@ fn has_tarp_and_lumber(section: Section, now: Int) -> Bool {
 }
 
 // What this rain would put in the room under a section, by every leak, if that section were open.
-fn drops_in_room(current: Job, at: Size, rain: Int) -> Int {
-  sections = current.roof.sections
+fn drops_in_room(job: Job, at: Size, rain: Int) -> Int {
+  sections = job.roof.sections
   var total = 0
-  for other, amount in runoff.follow_drops(roof.with_opening(current.roof, at), rain).leaked {
+  for other, amount in runoff.follow_drops(roof.with_opening(job.roof, at), rain).leaked {
     if sections[other].place.column == sections[at].place.column { total += amount }
   }
 
@@ -55,26 +55,25 @@ fn drops_in_room(current: Job, at: Size, rain: Int) -> Int {
 }
 
 // All that the upper panel should say.
-fn expected_panel(game: Week, current: Job, at: Size) -> Text {
-  section = current.roof.sections[at]
-  ceiling = current.ceilings[section.place.column]
-  var text = "Over the {ceiling.room.name.lower_ascii()} {expected_condition(section, game.now)}"
+fn expected_panel(week: Week, job: Job, at: Size) -> Text {
+  section = job.roof.sections[at]
+  ceiling = job.ceilings[section.place.column]
+  var text = "Over the {ceiling.room.name.lower_ascii()} {expected_condition(section, week.now)}"
   if section.surface is :shingled { return text }
 
   if section.visible_boards() == some(:sound) {
-    is_supported = section.place.downhill.map(
-      below => current.roof.sections[below].surface is :shingled
-    ) else true
+    is_supported =
+      section.place.downhill.map(below => job.roof.sections[below].surface is :shingled) else true
     text.add(if is_supported { " Ready to shingle" } else { " Finish below it first" })
   }
 
-  if has_tarp_and_lumber(section, game.now) { text.add(" {tarp_warning}") }
+  if has_tarp_and_lumber(section, week.now) { text.add(" {tarp_warning}") }
 
-  odds = game.odds(game.now)
+  odds = week.odds(week.now)
   if odds.chance == 0 { return text }
 
-  reached = runoff.follow_drops(current.roof, odds.rain).reached[at]
-  in_room = drops_in_room(current, at, odds.rain)
+  reached = runoff.follow_drops(job.roof, odds.rain).reached[at]
+  in_room = drops_in_room(job, at, odds.rain)
   units = reached.with_noun("unit", "units")
   text.add(" {odds.chance}% chance that {units} of rain will reach it this turn.")
   text
@@ -92,10 +91,10 @@ test "the panel tells the truth about each section, all week" {
   var panels = List<Text>()
   for state in states_of_week(1) + states_of_week(2) {
     if not is_on_job(state) { continue }
-    current = state.week.job() else panic("the crew is on a job")
-    for at in 0..current.roof.sections.size {
+    job = state.week.job() else panic("the crew is on a job")
+    for at in 0..job.roof.sections.size {
       shown = panel_words(screen_of(App { ..state, selected: at })).cut_text(" This job").0
-      expect shown == expected_panel(state.week, current, at)
+      expect shown == expected_panel(state.week, job, at)
       panels.push(shown)
     }
   }
@@ -109,24 +108,24 @@ test "the panel tells the truth about each section, all week" {
   }
 }
 
-fn panel_alone(game: Week, current: Job, at: Size) -> Frame {
+fn panel_alone(week: Week, job: Job, at: Size) -> Frame {
   var session = ui.Session.new((60, 12))
-  session.render((edit provider) => with ui.View = edit provider { section(game, current, at) })
+  session.render((edit provider) => with ui.View = edit provider { section(week, job, at) })
 }
 
 // The number that follows `label` in the panel.
-fn number_after(label: Str, game: Week, current: Job, at: Size) -> Int {
-  text = panel_alone(game, current, at).text()
+fn number_after(label: Str, week: Week, job: Job, at: Size) -> Int {
+  text = panel_alone(week, job, at).text()
   text.cut_text(label).1?.words().first()?.to_int() else panic("there's no {label}")
 }
 
 test "a closed section lets in just what the panel warned of, if it's stripped and the rain comes" {
-  game = Week(1)
-  var current = Job(houses.all[each(0..houses.all.size)], 1)
-  at = each(0..current.roof.sections.size)
-  warned = number_after("chance that ", game, current, at)
-  current.work(:strip, at, 0)
-  expect current.rain_on(game.odds(0).rain).leaked.sum() == warned and warned > 0
+  week = Week(1)
+  var job = Job(houses.all[each(0..houses.all.size)], 1)
+  at = each(0..job.roof.sections.size)
+  warned = number_after("chance that ", week, job, at)
+  job.work(:strip, at, 0)
+  expect job.rain_on(week.odds(0).rain).leaked.sum() == warned and warned > 0
 }
 
 test "a ceiling can take just what the panel says, and not one unit more" {
@@ -153,8 +152,8 @@ test "the ceiling's line turns red only if this turn's rain would ruin it, or ye
 }
 
 // The color of the last words in the panel, which are about the ceiling.
-fn warning_color(game: Week, current: Job, at: Size) -> Color {
-  runs = panel_alone(game, current, at).runs().flat_map(line => line)
+fn warning_color(week: Week, job: Job, at: Size) -> Color {
+  runs = panel_alone(week, job, at).runs().flat_map(line => line)
   runs.last_where(run => run.text.bytes.any(byte => byte.is_letter()))?.style.color
     else panic("the panel is empty")
 }
@@ -171,34 +170,34 @@ test "two small leaks that would ruin a ceiling together turn its line red" {
 test "on any roof, the panel warns just when this turn would ruin the ceiling with the section open" {
   set_time_limit(120s)
   for state in states_of_week(u32(each(0..8))) {
-    current = state.week.job() else continue
+    job = state.week.job() else continue
     odds = state.week.odds(state.week.now)
-    for at, section in current.roof.sections {
-      water = current.ceilings[section.place.column].water
+    for at, section in job.roof.sections {
+      water = job.ceilings[section.place.column].water
       if section.surface is :shingled or odds.chance == 0 { continue }
 
-      is_at_risk = water < 6 <= water + drops_in_room(current, at, odds.rain)
+      is_at_risk = water < 6 <= water + drops_in_room(job, at, odds.rain)
       alarm: Color = if section.surface is :open { :red } else { :yellow }
-      expect warning_color(state.week, current, at) == if is_at_risk { alarm } else { :usual }
+      expect warning_color(state.week, job, at) == if is_at_risk { alarm } else { :usual }
     }
   }
 }
 
-fn expected_money(current: Job, is_settled: Bool) -> Text {
-  sections = current.roof.sections
+fn expected_money(job: Job, is_settled: Bool) -> Text {
+  sections = job.roof.sections
   shingled = sections.count(each => each.surface is :shingled)
-  ruined = current.ceilings.filter(ceiling => ceiling.water >= 6).map(ceiling => ceiling.room)
+  ruined = job.ceilings.filter(ceiling => ceiling.water >= 6).map(ceiling => ceiling.room)
   damage = ruined.sum(room => room.ceiling_cost)
-  so_far = 200 * shingled - current.lumber_cost - damage
+  so_far = 200 * shingled - job.lumber_cost - damage
   shingling = "Shingled {shingled}/{sections.size} {words.money(200 * shingled)}"
-  lumber = "Lumber {words.money(-current.lumber_cost)}"
+  lumber = "Lumber {words.money(-job.lumber_cost)}"
   if not is_settled {
     costs = "{lumber} Ceilings {words.money(-damage)}"
-    return "This job {shingling} {costs} So far {words.money(so_far)} Bonus if done ${current.house.bonus}"
+    return "This job {shingling} {costs} So far {words.money(so_far)} Bonus if done ${job.house.bonus}"
   }
 
   (title, bonus) = if shingled == sections.size {
-    ("Job done", current.house.bonus)
+    ("Job done", job.house.bonus)
   } else {
     ("Out of time", 0)
   }
@@ -211,11 +210,11 @@ fn expected_money(current: Job, is_settled: Bool) -> Text {
 test "the running total and the bill show each sum, and the header adds up the bills so far" {
   var earned = 0
   for state in states_of_each_week() {
-    current = state.shown_job() else continue
+    job = state.shown_job() else continue
     screen = screen_of(state)
-    expect panel_words(screen).ends_with(expected_money(current, state.is_showing_bill()))
+    expect panel_words(screen).ends_with(expected_money(job, state.is_showing_bill()))
 
-    if state.is_showing_bill() { earned += current.bill().total() }
+    if state.is_showing_bill() { earned += job.bill().total() }
     expect screen.lines()[0].trim().ends_with("Earned {words.money(earned)}")
   }
 }
@@ -262,9 +261,9 @@ test "on any house, no key uncovers a section unless the screen has said so of t
   for seed in 0..6 {
     var state = App(u32(seed)), rng = random.new(seed)
     var screen = press(edit state, "d{house + 1}")
-    while state.shown_job() is some(current) {
-      is_due = is_on_job(state)
-        and has_tarp_and_lumber(current.roof.sections[state.selected], state.week.now)
+    while state.shown_job() is some(job) {
+      is_due =
+        is_on_job(state) and has_tarp_and_lumber(job.roof.sections[state.selected], state.week.now)
       expect screen.contains(tarp_warning) == is_due and not screen.contains("…")
       if is_due and clock.is_night(state.week.now) { warnings_at_night += 1 }
 

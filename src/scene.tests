@@ -5,11 +5,11 @@ import ./houses
 import ./player { press, screen_of }
 import ./weather { Rain }
 
-fn picture(take current: Job, rain: Rain) -> Frame {
-  flow = current.rain_on(rain)
+fn picture(take job: Job, rain: Rain) -> Frame {
+  flow = job.rain_on(rain)
   var frame = Frame((54, 16))
   backdrop = Sky { is_night: false, gloom: 0, rain, tick: 0 }
-  Scene { job: current, now: 0, selected: none, flow, sky: backdrop }.draw(edit frame)
+  Scene { job, now: 0, selected: none, flow, sky: backdrop }.draw(edit frame)
   frame
 }
 
@@ -57,11 +57,11 @@ fn expected_label(section: Section, now: Int) -> Text? {
 test "the picture shows each section's state, its drain and its water, and each room's" {
   for state in states_of_each_week() {
     here = state.shown_house() else continue
-    current = state.week.sites[here].job
+    job = state.week.sites[here].job
     screen = screen_of(state)
-    plan = current.house.plan
+    plan = job.house.plan
     (left, top) = ((54 - 10 * plan[0].size) / 2, 15 - 3 * plan.size)
-    for at, section in current.roof.sections {
+    for at, section in job.roof.sections {
       (column, row) = (left + 10 * section.place.column, top + 3 * section.place.row)
       middle = cell_text(screen, column, row + 1)
       expect match expected_label(section, state.week.now) {
@@ -91,7 +91,7 @@ test "the picture shows each section's state, its drain and its water, and each 
       expect cell_text(screen, column, row + 2).contains(drain)
     }
 
-    for column, ceiling in current.ceilings {
+    for column, ceiling in job.ceilings {
       [gauge, name, cost] = [16, 17, 18].map(row => cell_text(screen, left + 10 * column, row))
         else panic("a room has three rows")
       expect gauge.contains("RUINED") == (ceiling.water >= 6)
@@ -101,9 +101,7 @@ test "the picture shows each section's state, its drain and its water, and each 
         and cost.contains("${ceiling.room.ceiling_cost.with_commas()}")
     }
 
-    expect screen.contains(
-      "{current.fallen} = {current.gutter} gutter + {current.fallen - current.gutter} inside"
-    )
+    expect screen.contains("{job.fallen} = {job.gutter} gutter + {job.fallen - job.gutter} inside")
   }
 }
 

@@ -32,8 +32,8 @@ fn frames(take state: App, keys: Str) -> List<List<Run>> {
 test "each section looks the same whatever rot is hidden, and whatever rain is to come" {
   set_time_limit(120s)
   for step, seen in states_of_each_week() {
-    current = seen.shown_job() else continue
-    state = App { ..seen, selected: step % current.roof.sections.size }
+    job = seen.shown_job() else continue
+    state = App { ..seen, selected: step % job.roof.sections.size }
     real = frames(state, "")
     for twin in twins(state, none) { expect twin.week != state.week and frames(twin, "") == real }
   }
@@ -68,8 +68,8 @@ test "a key that takes no time gives nothing away, and a move only its own secti
   keys = each("s", "m", "n", "t", "w", "o", up)
   for step, seen in states_of_week(1) {
     if not is_on_job(seen) { continue }
-    current = seen.week.job() else panic("the crew is on a job")
-    state = App { ..seen, selected: step % current.roof.sections.size }
+    job = seen.week.job() else panic("the crew is on a job")
+    state = App { ..seen, selected: step % job.roof.sections.size }
 
     var after = copy state
     _ = press(edit after, keys)

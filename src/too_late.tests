@@ -5,10 +5,10 @@ import ./calendar
 import ./clock
 import ./crews { after_waiting, roam }
 import ./houses
-import ./job_board { cottage_after, entry_of, expect_on_board, figure_of, marked }
+import ./job_board { cottage_after, entry_of, expect_on_job_board, figure_of, marked }
 import ./player { expect_after, left, press, up }
 import ./roof { Task }
-import ./week { Week }
+import ./week { Move, Week, hasty_move, with_secrets }
 
 // Too few hours are left
 
@@ -35,7 +35,7 @@ test "the crew's own house needs no drive, and can be worked on once it's marked
 test "a free drive adds no hour" {
   var state = App(7)
   expect_after(edit state, "{"w".repeat(62)}snwsnsnsn\r", ["18 hours left Job 2/5"])
-  expect_on_board(edit state, ["Driving is free"])
+  expect_on_job_board(edit state, ["Driving is free"])
   expect marked(state) == [3]
   expect_after(edit state, "w", ["17 hours left"])
   expect marked(state) == [3, 4]
@@ -87,62 +87,62 @@ test "a house that's marked too late stays marked, and is never finished" (
   seed: u32,
   start: calendar.Turn,
 ) {
-  var game = after_waiting(Week(seed), start), rng = random.new(seed), ever_marked = Set<Size>()
-  while game.crew_at is not none {
-    for at in 0..game.sites.size {
-      if game.is_too_late_for(at) {
+  var week = after_waiting(Week(seed), start), rng = random.new(seed), ever_marked = Set<Size>()
+  while week.crew_at is not none {
+    for at in 0..week.sites.size {
+      if week.is_too_late_for(at) {
         _ = ever_marked.add(at)
       } else {
         expect not ever_marked.has(at)
       }
     }
 
-    roam(edit game, edit rng)
+    roam(edit week, edit rng)
   }
 
-  for at in ever_marked { expect not game.sites[at].job.roof.is_finished() }
+  for at in ever_marked { expect not week.sites[at].job.roof.is_finished() }
 }
 
 // Whether a crew that goes straight there, and never wastes an hour, finishes that house.
-fn can_finish(take game: Week, house: Size) -> Bool {
-  _ = game.drive(house) catch _ { none }
-  while game.crew_at == some(house) {
-    game.order_lumber() catch _ {}
-    covering = copy game.sites[house].job.roof
-    var move = week.Move.wait
-    for at in 0..covering.sections.size {
+fn can_finish(take week: Week, house: Size) -> Bool {
+  _ = week.drive(house) catch _ { none }
+  while week.crew_at == some(house) {
+    week.order_lumber() catch _ {}
+    roof = copy week.sites[house].job.roof
+    var move = Move.wait
+    for at in 0..roof.sections.size {
       for task in [Task.strip, Task.mend, Task.shingle] {
-        if covering.refusal(task, at, game.now) is none { move = :work(task, at) }
+        if roof.refusal(task, at, week.now) is none { move = :work(task, at) }
       }
     }
 
-    _ = game.take_turn(if clock.is_night(game.now) { :wait } else { move })
+    _ = week.take_turn(if clock.is_night(week.now) { :wait } else { move })
   }
 
-  game.sites[house].job.roof.is_finished()
+  week.sites[house].job.roof.is_finished()
 }
 
 // It's 2pm on Sunday, and that house has been left a few hours short of finished. The crew may have
 // neglected to order for some rot, and may have driven off, but no lumber is on its way.
 fn nearly_finished(seed: u32, house: Size) -> Week {
-  var game = Week(seed), rng = random.new(seed)
-  _ = game.drive(house) catch _ { none }
+  var week = Week(seed), rng = random.new(seed)
+  _ = week.drive(house) catch _ { none }
   hours = 2 + rng.below(5)
-  while game.now < clock.sunday_7am and game.sites[house].job.roof.hours_of_work() > hours {
+  while week.now < clock.sunday_7am and week.sites[house].job.roof.hours_of_work() > hours {
     if rng.below(8) == 0 {
-      game.order_lumber() catch _ {}
+      week.order_lumber() catch _ {}
     }
 
-    _ = game.take_turn(week.hasty_move(game, edit rng))
+    _ = week.take_turn(hasty_move(week, edit rng))
   }
 
-  _ = game.drive(if rng.below(2) == 0 { house } else { rng.below(5) }) catch _ { none }
-  after_waiting(game, clock.sunday_2pm - game.now)
+  _ = week.drive(if rng.below(2) == 0 { house } else { rng.below(5) }) catch _ { none }
+  after_waiting(week, clock.sunday_2pm - week.now)
 }
 
-fn with_hidden_rot(game: Week, has_rot: Bool) -> Week {
-  week.with_secrets(
-    game,
+fn with_hidden_rot(week: Week, has_rot: Bool) -> Week {
+  with_secrets(
+    week,
     List.filled(clock.weeks_end, has_rot),
     List.filled(clock.weeks_end, false),
     none,
@@ -154,19 +154,19 @@ test "once the yard has closed, an unmarked house can be finished, unless it hid
   house = each(0..houses.all.size)
   var finished = 0, lost_with_time_to_spare = 0
   for seed in 0..100 {
-    var game = with_hidden_rot(nearly_finished(u32(seed), house), false)
-    while game.crew_at is not none {
-      is_marked = game.is_too_late_for(house)
-      expect is_marked == not can_finish(game, house)
-      expect is_marked == with_hidden_rot(game, true).is_too_late_for(house)
+    var week = with_hidden_rot(nearly_finished(u32(seed), house), false)
+    while week.crew_at is not none {
+      is_marked = week.is_too_late_for(house)
+      expect is_marked == not can_finish(week, house)
+      expect is_marked == with_hidden_rot(week, true).is_too_late_for(house)
 
-      hours = game.sites[house].job.roof.hours_of_work()
-      if is_marked and hours < calendar.working_hours_left(game.now) {
+      hours = week.sites[house].job.roof.hours_of_work()
+      if is_marked and hours < calendar.working_hours_left(week.now) {
         lost_with_time_to_spare += 1
       }
 
       if not is_marked { finished += 1 }
-      game = after_waiting(game, 1)
+      week = after_waiting(week, 1)
     }
   }
 

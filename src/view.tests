@@ -191,8 +191,8 @@ test "each key makes its own move on the selected section, and a refused one cos
   set_time_limit(120s)
   key = each("s", "m", "n", "t", "w", "o", "x", left)
   for step, seen in states_of_week(1) {
-    current = seen.shown_job() else continue
-    at = step % current.roof.sections.size
+    job = seen.shown_job() else continue
+    at = step % job.roof.sections.size
     var state = App { ..seen, selected: at }, expected = copy seen.week
     if is_on_job(seen) {
       match key {

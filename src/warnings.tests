@@ -10,10 +10,10 @@ const early_warning = "Two hours of light"
 const last_warning = "Last hour of light"
 
 // The house and the number of each open section, on the unsettled houses other than the crew's.
-fn open_elsewhere(game: Week) -> List<(Size, Size)> {
+fn open_elsewhere(week: Week) -> List<(Size, Size)> {
   var found = List<(Size, Size)>()
-  for house, site in game.sites {
-    if site.stage is :settled or game.crew_at == some(house) { continue }
+  for house, site in week.sites {
+    if site.stage is :settled or week.crew_at == some(house) { continue }
     for at, section in site.job.roof.sections {
       if section.surface is :open { found.push((house, at)) }
     }
@@ -22,32 +22,32 @@ fn open_elsewhere(game: Week) -> List<(Size, Size)> {
   found
 }
 
-pub fn is_early_warning_due(game: Week) -> Bool {
-  clock.is_5pm(game.now) and not open_elsewhere(game).is_empty()
+pub fn is_early_warning_due(week: Week) -> Bool {
+  clock.is_5pm(week.now) and not open_elsewhere(week).is_empty()
 }
 
 fn expect_early_warning_just_when_due(state: App, screen: Str) {
-  game = state.week
-  is_due = is_on_job(state) and is_early_warning_due(game)
+  week = state.week
+  is_due = is_on_job(state) and is_early_warning_due(week)
   expect screen.contains(early_warning) == is_due
   if not is_due { return }
 
-  sections = open_elsewhere(game).size.with_noun("section", "sections")
-  tonight = game.odds(clock.tonight(game.now)).chance
+  sections = open_elsewhere(week).size.with_noun("section", "sections")
+  tonight = week.odds(clock.tonight(week.now)).chance
   expect screen.contains(": {sections} open elsewhere. Rain chance tonight: {tonight}%.")
 }
 
 fn expect_last_warning_just_when_due(state: App, screen: Str) {
-  game = state.week
-  is_due = is_on_job(state) and clock.is_6pm(game.now)
+  week = state.week
+  is_due = is_on_job(state) and clock.is_6pm(week.now)
   expect screen.contains(last_warning) == is_due
   if not is_due { return }
 
-  current = game.job() else panic("the crew is on a job")
-  here = current.roof.sections.count(section => section.surface is :open)
-  elsewhere = open_elsewhere(game).size
+  job = week.job() else panic("the crew is on a job")
+  here = job.roof.sections.count(section => section.surface is :open)
+  elsewhere = open_elsewhere(week).size
   sections = (here + elsewhere).with_noun("section", "sections")
-  tonight = game.odds(clock.tonight(game.now)).chance
+  tonight = week.odds(clock.tonight(week.now)).chance
   warning = if elsewhere == 0 {
     "with {sections} open. Chance of rain tonight: {tonight}%."
   } else {
@@ -99,8 +99,8 @@ test "each warning is true and is up just when it's due, on the board too, whate
 test "with every roof stripped, the reports and the warning still fit, on any house and the board" {
   set_time_limit(120s)
   var state = App(7), screens = List<Text>()
-  while state.week.job() is some(current) {
-    worn = current.roof.sections.find_where(section => section.surface is :worn)
+  while state.week.job() is some(job) {
+    worn = job.roof.sections.find_where(section => section.surface is :worn)
     next = state.week.sites.find_where(site => site.stage is :unstarted) else state.week.now % 5
     if worn is some(at) { state.take_turn(:work(:strip, at)) } else { state.drive(next) }
     if state.notice is not none { state.take_turn(:wait) }
@@ -141,9 +141,9 @@ test "the warning at dusk gives tonight's chance and the open sections, and no o
 test "on any house, no key takes the warning away until the last hour has been spent" {
   set_time_limit(120s)
   for seen in states_of_neglect(each(0..5)) {
-    current = seen.week.job() else continue
+    job = seen.week.job() else continue
     if not clock.is_6pm(seen.week.now) { continue }
-    for at in 0..current.roof.sections.size {
+    for at in 0..job.roof.sections.size {
       expect_true_warnings_after_any_keys(App { ..seen, selected: at })
     }
   }

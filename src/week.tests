@@ -3,11 +3,11 @@ import ./clock
 // Takes whichever legal move `choice` picks, after ordering any lumber that's needed.
 fn take_any_turn(edit week: Week, choice: Size) -> Report {
   week.order_lumber() catch _ {}
-  current = week.job() else panic("the week is over")
+  job = week.job() else panic("the week is over")
   var moves: List<Move> = [:wait]
-  for at in 0..current.roof.sections.size {
+  for at in 0..job.roof.sections.size {
     for task in Task.all {
-      if not clock.is_night(week.now) and current.roof.refusal(task, at, week.now) is none {
+      if not clock.is_night(week.now) and job.roof.refusal(task, at, week.now) is none {
         moves.push(:work(task, at))
       }
     }
@@ -31,13 +31,13 @@ test "a crew that never drives settles its houses once each, in order, with all 
   crew: u32,
 ) {
   var week = Week(seed), rng = random.new(crew), fallen = 0
-  while week.job() is some(current) {
-    area = current.roof.sections.size
+  while week.job() is some(job) {
+    area = job.roof.sections.size
     fallen += area * take_any_turn(edit week, rng.below(1000)).rain
   }
 
-  expect week.settled().map(done => done.house) == houses.all[..week.settled().size]
-  expect week.settled().sum(done => done.gutter + done.ceilings.sum(each => each.water)) == fallen
+  expect week.settled().map(job => job.house) == houses.all[..week.settled().size]
+  expect week.settled().sum(job => job.gutter + job.ceilings.sum(each => each.water)) == fallen
 }
 
 test "nobody works at night" {
@@ -59,14 +59,14 @@ test "an unfinished job is settled after Sunday night, with no bonus" {
 
 // A crew that gets through the houses, but strips ahead and leaves sections open on the way.
 pub fn hasty_move(week: Week, edit rng: random.Rng) -> Move {
-  current = week.job() else panic("the week is over")
+  job = week.job() else panic("the week is over")
   if clock.is_night(week.now) { return :wait }
-  var places = List.filled_by(current.roof.sections.size, at => Size(at))
+  var places = List.filled_by(job.roof.sections.size, at => Size(at))
   rng.shuffle(edit places)
   tasks: List<Task> = if rng.below(10) == 0 { [:tarp] } else { [:shingle, :mend, :strip] }
   for task in tasks {
     for at in places {
-      if current.roof.refusal(task, at, week.now) is none { return :work(task, at) }
+      if job.roof.refusal(task, at, week.now) is none { return :work(task, at) }
     }
   }
 
@@ -80,9 +80,9 @@ fn play_keeping_books(seed: u32) -> Week {
   for index, house in houses.all {
     var water = List.filled(house.rooms.size, 0), left = house.layout().size, pay = 0
     while week.settled().size == index {
-      current = week.job() else return week
-      expect current.house == house and week.earnings() == books
-      rot = current.roof.sections.count(section => section.visible_boards() == some(:rotten))
+      job = week.job() else return week
+      expect job.house == house and week.earnings() == books
+      rot = job.roof.sections.count(section => section.visible_boards() == some(:rotten))
       if rot > 0 and week.now <= clock.sunday_1pm and rng.below(2) == 0 {
         week.order_lumber()
         pay -= 60 + 20 * rot
@@ -113,9 +113,9 @@ test "the week's pay matches books that are kept by hand" {
 
   // Between them, these weeks have every kind of bill.
   jobs = weeks.flat_map(week => week.settled())
-  expect jobs.any(done => done.bill().lumber > 0) and jobs.any(done => done.bill().total() < 0)
-  expect jobs.any(done => not done.roof.is_finished())
-  expect jobs.any(done => done.house == houses.all[3] and done.roof.is_finished())
+  expect jobs.any(job => job.bill().lumber > 0) and jobs.any(job => job.bill().total() < 0)
+  expect jobs.any(job => not job.roof.is_finished())
+  expect jobs.any(job => job.house == houses.all[3] and job.roof.is_finished())
 }
 
 // This week as the player knows it, with other rot under the worn shingles and other rain to come.
@@ -139,11 +139,11 @@ pub fn with_secrets(take week: Week, has_rot: [Bool], is_wet: [Bool], at: Size?)
 fn survey(seed: u32) -> List<roof.Condition> {
   var found = List<roof.Condition>()
   for index in 0..houses.all.size {
-    var current = nth_job(seed, index)
-    for at in 0..current.roof.sections.size {
-      sags = current.roof.sections[at].sags
-      current.work(:strip, at, 0)
-      found.push(roof.Condition { sags, has_rot: current.roof.sections[at].needs_lumber() })
+    var job = nth_job(seed, index)
+    for at in 0..job.roof.sections.size {
+      sags = job.roof.sections[at].sags
+      job.work(:strip, at, 0)
+      found.push(roof.Condition { sags, has_rot: job.roof.sections[at].needs_lumber() })
     }
   }
 

@@ -19,8 +19,8 @@ test "the report of each turn says what was found, whether it rained and how muc
     expect said.contains("none gets in here")
       == (report.rain > 0 and leaked == 0 and not is_in_gutters)
     expect said.contains("Rain! {leaked} unit") == (leaked > 0)
-    if report.move is some(:work(:strip, at)) and state.shown_job() is some(current) {
-      is_sound = current.roof.sections[at].visible_boards() == some(:sound)
+    if report.move is some(:work(:strip, at)) and state.shown_job() is some(job) {
+      is_sound = job.roof.sections[at].visible_boards() == some(:sound)
       expect said.contains("it: sound.") == is_sound and said.contains("it: rot!") == not is_sound
     }
   }
