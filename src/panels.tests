@@ -7,6 +7,7 @@ import ./crews { is_on_job, states_of_each_week, states_of_week }
 import ./houses
 import ./player { down, hour_shown, left, one_line, press, right, screen_of, up }
 import ./roof { Section }
+import ./runoff
 
 const tarp_warning = "Mending takes tarp off"
 

@@ -5,8 +5,9 @@ import ./calendar { Time, Turn }
 import ./houses { Dollars }
 import ./job { Job, delivery_time, is_yard_open, last_order, rot_chance }
 import ./palette
-import ./roof { Refusal, Section }
+import ./roof { Refusal, Roof, Section }
 import ./runoff { Runoff }
+import ./threat { Threat }
 import ./week { DriveRefusal, Move, Report, Week }
 
 pub fn money(amount: Dollars) -> Text {
@@ -223,6 +224,37 @@ pub fn condition(section: Section, now: Time) -> (Text, Text) {
   }
 
   (surface, boards)
+}
+
+// What to know before working on a section. It's blank if there's nothing to say.
+pub fn section_hint(roof: Roof, at: Size, now: Time) -> Run {
+  if roof.sections[at].surface is :tarped and roof.refusal(:mend, at, now) is none {
+    return Run { text: "Mending takes tarp off", style: palette.caution }
+  }
+
+  match roof.refusal(:shingle, at, now) {
+    none => Run { text: "Ready to shingle", style: palette.good }
+    some(:unfinished_below) => Run { text: "Finish below it first", style: palette.caution }
+    else => Run { text: "" }
+  }
+}
+
+pub fn threat_text(threat: Threat) -> Text {
+  units = threat.on_section.with_noun("unit", "units")
+  "{threat.chance}% chance that {units} of rain will reach it this turn."
+}
+
+// It's red if the rain would ruin the ceiling, or yellow if it would once the section was opened.
+pub fn ceiling_line(threat: Threat) -> Run {
+  spare = threat.spare else return Run { text: "Ceiling already lost" }
+  text = if threat.in_room > threat.on_section {
+    "Room gets {threat.in_room}, holds {spare}"
+  } else {
+    "The ceiling can take {spare}"
+  }
+
+  if threat.in_room <= spare { return Run { text } }
+  Run { text, style: if threat.is_open { palette.danger } else { palette.caution } }
 }
 
 expect money(1200) == "$1,200" and money(-80) == "-$80"
