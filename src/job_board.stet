@@ -12,7 +12,7 @@ pub fn show(week: Week, here: Size) {
     for at in 0..week.sites.size { entry(week, at, at == here) }
   })
 
-  ui.column(height: :fixed(3), () => {
+  ui.column(height: :fixed(words.narration_rows), () => {
     ui.label("The crew is at house {here + 1}: {week.sites[here].job.house.name}.")
     ui.label(fare(week))
     if words.night_warning(week, here) is some(warning) {

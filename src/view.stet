@@ -129,7 +129,7 @@ fn house_page(app: App, here: Size, selected: Size?, side_panels: fn()) {
     ui.column(width: :fixed(26), side_panels)
   })
 
-  ui.column(height: :fixed(3), () => {
+  ui.column(height: :fixed(words.narration_rows), () => {
     for line in words.narration(app, here) { ui.label(line.text, style: line.style) }
   })
 }

@@ -8,6 +8,7 @@ import ./palette
 import ./roof { Refusal, Roof, Section }
 import ./runoff { Runoff }
 import ./threat { Threat }
+import ./weather { Percent }
 import ./week { DriveRefusal, Move, Report, Week }
 
 pub fn money(amount: Dollars) -> Text {
@@ -89,8 +90,7 @@ fn newly_ruined(flow: Runoff, job: Job) -> List<Text> {
   names
 }
 
-fn report_line(report: Report, week: Week, here: Size) -> Run {
-  job = week.sites[here].job
+fn report_line(report: Report, job: Job, here: Size) -> Run {
   opening = if calendar.is_night(report.turn) {
     "The night passes."
   } else if report.move is some(move) {
@@ -104,7 +104,7 @@ fn report_line(report: Report, week: Week, here: Size) -> Run {
   flow = report.runoffs[here] else return dry_inside
   leaked = flow.leaked.sum()
   if leaked == 0 {
-    if leaks_elsewhere(report, week, here) is not none { return dry_inside }
+    if units_leaked_elsewhere(report, here) > 0 { return dry_inside }
     return Run { text: "{opening} It rains, and the gutters take it all.", style: palette.good }
   }
 
@@ -120,43 +120,67 @@ fn report_line(report: Report, week: Week, here: Size) -> Run {
   }
 }
 
+fn units_leaked_elsewhere(report: Report, here: Size) -> Int {
+  var leaked = 0
+  for at, flow in report.runoffs {
+    if at != here and flow is some(water) { leaked += water.leaked.sum() }
+  }
+
+  leaked
+}
+
 // What that turn did to the houses that aren't on the screen, or none if nothing leaked there.
 pub fn leaks_elsewhere(report: Report, week: Week, here: Size) -> Text? {
-  var leaked = 0, fallen = 0
+  leaked = units_leaked_elsewhere(report, here)
+  if leaked == 0 { return none }
+
+  var fallen = 0
   for at, site in week.sites {
     if at != here and report.runoffs[at] is some(flow) {
-      leaked += flow.leaked.sum()
       fallen += newly_ruined(flow, site.job).size
     }
   }
 
-  if leaked == 0 { return none }
   units = leaked.with_noun("unit", "units")
   "{units} leaked in elsewhere, and {fallen.with_noun("ceiling", "ceilings")} fell."
 }
 
-// There's always one at 6pm. A roof elsewhere takes an hour's drive before its hour's work, so one
-// that's open is warned of at 5pm too.
+// A tarp takes an hour, and the drive to another house takes one more.
+const hours_to_tarp_here = 1
+const hours_to_tarp_elsewhere = 2
+
+// Each of the two warnings comes when there's just time to act on it.
 pub fn night_warning(week: Week, here: Size) -> Run? {
   tonight = calendar.next_morning(week.now) - 1
+  hours_of_light = calendar.hours_between(week.now, tonight)
+  chance = week.odds(tonight).chance
 
   // A house that's settled by now is finished, so it has nothing open.
-  total = week.sites.sum(site => site.job.roof.count(:open))
-  elsewhere = total - week.sites[here].job.roof.count(:open)
-  open = total.with_noun("section", "sections")
-  chance = week.odds(tonight).chance
-  text = match calendar.hours_between(week.now, tonight) {
-    1 if elsewhere == 0 =>
-      "Last hour of light, with {open} open. Chance of rain tonight: {chance}%."
-    1 => "Last hour of light: {open} open ({elsewhere} elsewhere). Rain chance tonight: {chance}%."
-    2 if elsewhere > 0 => {
-      away = elsewhere.with_noun("section", "sections")
-      "Two hours of light: {away} open elsewhere. Rain chance tonight: {chance}%."
-    }
-    else => return none
+  open = week.sites.sum(site => site.job.roof.count(:open))
+  elsewhere = open - week.sites[here].job.roof.count(:open)
+  text = if hours_of_light == hours_to_tarp_here {
+    last_warning(open, elsewhere, chance)
+  } else if hours_of_light == hours_to_tarp_elsewhere and elsewhere > 0 {
+    early_warning(elsewhere, chance)
+  } else {
+    return none
   }
 
   Run { text, style: palette.caution }
+}
+
+fn early_warning(elsewhere: Int, chance: Percent) -> Text {
+  sections = elsewhere.with_noun("section", "sections")
+  "Two hours of light: {sections} open elsewhere. Rain chance tonight: {chance}%."
+}
+
+fn last_warning(open: Int, elsewhere: Int, chance: Percent) -> Text {
+  sections = open.with_noun("section", "sections")
+  if elsewhere == 0 {
+    "Last hour of light, with {sections} open. Chance of rain tonight: {chance}%."
+  } else {
+    "Last hour of light: {sections} open ({elsewhere} elsewhere). Rain chance tonight: {chance}%."
+  }
 }
 
 fn quote_line(cost: Dollars, due: Turn) -> Run {
@@ -169,15 +193,18 @@ fn quote_line(cost: Dollars, due: Turn) -> Run {
   }
 }
 
-// The lines below the picture, where there's room for three.
+// The rows that are kept for sentences, below the picture or the job board.
+pub const narration_rows = 3
+
+// The lines below the picture. A house's story is left out if they wouldn't all fit.
 pub fn narration(app: App, here: Size) -> List<Run> {
   site = app.week.sites[here]
-  headline = app.report.map(report => report_line(report, app.week, here))
+  headline = app.report.map(report => report_line(report, site.job, here))
   advice = if app.is_showing_bill() { List<Run>() } else { advice_lines(app, here) }
   if site.stage is :unstarted {
     var lines = site.job.house.story.lines().map(line => Run { text: line }) + advice
     if headline is some(line) { lines.insert(0, line) }
-    if lines.size <= 3 { return lines }
+    if lines.size <= narration_rows { return lines }
   }
 
   [headline else Run { text: "" }] + advice
