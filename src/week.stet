@@ -170,6 +170,15 @@ fn rain_on_started(edit sites: List<Site>, rain: Rain) -> List<Runoff?> {
   runoffs
 }
 
+// Lets a turn's rain fall, and moves the clock on. It takes the week's fields and not the week,
+// whose claims needn't hold again until a finished house has been settled.
+fn pass_turn(edit now: Time, edit sites: List<Site>, weather: Weather, move: Move?) -> Report {
+  rain = weather.rain(now)
+  report = Report { turn: now, move, rain, runoffs: rain_on_started(edit sites, rain) }
+  now += 1
+  report
+}
+
 // Spends a turn at the crew's house.
 pub fn Week.take_turn(edit self, move: Move) -> Report {
   claim if fails { self == old self }
@@ -236,9 +245,7 @@ pub fn Week.take_turn(edit self, move: Move) -> Report {
   }
 
   @sites[here].stage = :started
-  rain = @weather.rain(@now)
-  report = Report { turn: @now, move, rain, runoffs: rain_on_started(edit @sites, rain) }
-  @now += 1
+  report = pass_turn(edit @now, edit @sites, @weather, move)
   @sites =
     @sites.map(site => if site.is_due(@now) { Site { ..site, stage: :settled } } else { site })
   @is_drive_free = @sites[here].stage is :settled
@@ -383,9 +390,5 @@ pub fn Week.drive(edit self, to: Size) -> Report? {
   if @drive_refusal(to) is some(reason) { fail reason }
   @crew_at = to
   if @is_drive_free { return none }
-
-  rain = @weather.rain(@now)
-  report = Report { turn: @now, move: none, rain, runoffs: rain_on_started(edit @sites, rain) }
-  @now += 1
-  report
+  pass_turn(edit @now, edit @sites, @weather, none)
 }
