@@ -14,6 +14,12 @@ pub type Time = Int where 0 <= it <= turns_per_week
 // The rules give each day twelve hours and a night.
 pub spec fn is_morning(time: Int) -> Bool { time % 13 == 0 }
 
+// The turns that claims name. They're spelled out, so that a slip in a constant can't move them
+// too.
+pub spec fn sunday_2pm() -> Int { 85 }
+pub spec fn sunday_6pm() -> Int { 89 }
+pub spec fn sunday_night() -> Int { 90 }
+
 pub fn is_night(time: Time) -> Bool {
   claim result == is_morning(time + 1)
 

@@ -52,7 +52,7 @@ pub type Week {
   // The week never ends with a started house unpaid, and the work never stops early.
   claim if @crew_at is none {
     every site in @sites {
-      site.stage is :settled or (site.stage is :unstarted and @now >= turns_per_week - 1)
+      site.stage is :settled or (site.stage is :unstarted and @now >= calendar.sunday_night())
     }
   }
 
@@ -268,8 +268,9 @@ fn next_house(sites: [Site], now: Time) -> Size? {
       and every at in 0..next { sites[at].stage != wanted }
   }
 
+  // By Sunday night no working hour is left, so the crew isn't sent to an unstarted house.
   claim (result is none) == every site in sites {
-    site.stage is :settled or (site.stage is :unstarted and now >= 90)
+    site.stage is :settled or (site.stage is :unstarted and now >= calendar.sunday_night())
   }
 
   if sites.find_where(site => site.stage is :started) is some(at) { return at }
@@ -277,13 +278,13 @@ fn next_house(sites: [Site], now: Time) -> Size? {
   sites.find_where(site => site.stage is :unstarted)
 }
 
-// True if that reason stands in the way of a drive to `to`. Turn 89 is 6pm on Sunday.
+// True if that reason stands in the way of a drive to `to`.
 pub spec fn Week.is_drive_blocked_by(self, reason: DriveRefusal, to: Int) -> Bool {
   match reason {
     :already_settled => @sites.get(to) is some(site) and site.stage is :settled
     :already_there => @crew_at is some(here) and here == to
     :too_dark => not @is_drive_free and calendar.is_morning(@now + 1)
-    :last_hour => not @is_drive_free and @now == 89
+    :last_hour => not @is_drive_free and @now == calendar.sunday_6pm()
   }
 }
 
@@ -313,12 +314,13 @@ pub fn Week.drive_refusal(self, to: Size) -> DriveRefusal? {
   @curfew()
 }
 
-// True if that house is unfinished, and its work and the drive there take more working hours than
-// the week has left, or it has rot in sight that lumber can no longer be ordered for. Turn 85 is
-// 2pm on Sunday.
+// True in either of two cases:
+// - The yard has closed, and that house has rot in sight with no lumber ordered.
+// - That house is unfinished, and its work plus any drive there would take more working hours than
+//   the week has left.
 pub spec fn Week.is_out_of_reach(self, at: Int) -> Bool {
   site = @sites.get(at) else return false
-  if @now >= 85 and site.job.roof.rot_in_sight() > 0 { return true }
+  if @now >= calendar.sunday_2pm() and site.job.roof.rot_in_sight() > 0 { return true }
   is_at_hand = @is_drive_free or (@crew_at is some(here) and here == at)
   not site.job.roof.is_finished()
     and site.job.roof.tasks_left() + (if is_at_hand { 0 } else { 1 })
