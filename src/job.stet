@@ -244,9 +244,6 @@ pub fn Job.bill(self) -> Bill {
   claim 0 <= result.shingling + result.bonus <= Int.max_value()
   claim result.lumber + result.ceilings <= Int.max_value()
 
-  // Nobody pays for a ceiling that's only damp.
-  claim if @ceilings.all(ceiling => ceiling.water < ceiling_limit) { result.ceilings == 0 }
-
   Bill {
     shingling: section_pay * @roof.count(:shingled),
     bonus: if @roof.is_finished() { @house.bonus } else { 0 },

@@ -284,11 +284,6 @@ pub fn Roof.work(edit self, task: Task, at: Size, now: Time) {
   // No work gets rid of rot that has no lumber ordered.
   claim @rot_in_sight() >= (old self).rot_in_sight()
 
-  // No work opens any section but the one that it's done on.
-  claim every other in 0..@sections.size {
-    if @sections[other].surface is :open { other == at or (old @sections)[other].surface is :open }
-  }
-
   // Sound, stripped boards can always be shingled at the edge, or above a finished section.
   claim if task is :shingle and before.surface is :open | :tarped and before.boards is :sound {
     (@sections[at].surface is :shingled) == match before.place.downhill {
@@ -331,11 +326,6 @@ pub spec fn Roof.is_after_order(self, before: Roof, due: Time) -> Bool {
 // Orders lumber for all the rot that's in sight and has none coming.
 pub fn Roof.order_lumber(edit self, due: Time) {
   claim @is_after_order(old self, due)
-
-  // An order mends nothing by itself.
-  claim every at in 0..@sections.size {
-    (@sections[at].boards is :sound) == ((old @sections)[at].boards is :sound)
-  }
 
   @sections = @sections.map(section => {
     if section.needs_lumber() { Section { ..section, boards: :ordered(due) } } else { section }

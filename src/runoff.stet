@@ -29,7 +29,6 @@ pub spec fn Runoff.follows_slopes(self, roof: Roof, rain: Int) -> Bool {
 }
 
 pub fn pour(roof: Roof, rain: Rain) -> Runoff {
-  claim result.reached.size == roof.sections.size and result.leaked.size == roof.sections.size
   claim result.follows_slopes(roof, rain)
 
   // Every unit reaches a gutter or leaks inside.

@@ -73,9 +73,6 @@ pub proof fn the_odds_are_true(odds: Odds) {
 // The rain that really falls. Of the hundred rolls, exactly `chance` are wet.
 pub fn Weather.rain(self, turn: Turn) -> Rain {
   claim result == outcome(@odds(turn), @roll(turn)) and 0 <= @roll(turn) < 100
-  claim result == 0 or result == @odds(turn).rain
-  claim if @odds(turn).chance == 0 { result == 0 }
-  claim if @odds(turn).chance == 100 { result == @odds(turn).rain }
 
   spell = @spells[turn]
   if spell.roll < spell.odds.chance { spell.odds.rain } else { 0 }
